@@ -1,0 +1,62 @@
+// partyline --listen HOST:PORT NAME:LIMIT...
+//
+// A base station for party-line beltpacks. README.md describes its protocol.
+
+import cli
+import net
+import tasks
+import server/listener
+import server/mailbox
+import ./channel { Channel, Limit }
+import ./name { Name }
+import ./owner { Requests }
+import ./roster { Roster }
+import ./session
+import ./station { Station }
+
+// A base station for party-line beltpacks.
+data Options {
+  channels: List<Text>,  // each channel, and how many may talk on it at once, as in stage:2
+  listen: net.Address,   // where packs and consoles connect
+}
+
+Options is cli.Cli { channels as "NAME:LIMIT" }
+
+fn parse_channel(argument: Str) -> Channel? {
+  (name, limit) = argument.cut(':')
+  Channel(try Name.of(name), try Limit.of(try (try limit).to_int()))
+}
+
+fn parse_station(arguments: [Text]) -> Station fails cli.Error {
+  if arguments.is_empty() { fail cli.invalid("partyline", "name at least one channel") }
+  var channels = List<Channel>()
+  for argument in arguments {
+    channel = parse_channel(argument)
+      else fail cli.invalid("partyline", "{argument} isn't a name and a limit, such as stage:2")
+    if channels.any(other => other.name == channel.name) {
+      fail cli.invalid("partyline", "there are two channels named {channel.name}")
+    }
+
+    channels.push(channel)
+  }
+
+  Station { channels }
+}
+
+// The exit code is 2 for a bad option, and 1 for any other failure.
+fn main() {
+  Options { channels, listen: address } = cli.read<Options>("partyline")
+  station = parse_station(channels)
+  with Requests = mailbox.new(), Roster = roster.new() {
+    has_listened = listener.serve(
+      address.host,
+      address.port,
+      session.options,
+      port => Console.line("listening on {address.line_with_port(port)}"),
+      connection => session.handle_connection(edit connection),
+      session.on_end,
+      background: () => owner.run(station),
+    )
+    if not has_listened { tasks.quit(1) }
+  }
+}

@@ -1,0 +1,78 @@
+// These tests run the real main on a simulated network and clock.
+import server/scenarios { checkpoint, close, run_command, send_sigterm, wait, write_bytes }
+
+with scenarios
+
+fn with_station(scene: fn()) {
+  scenarios.run(main, settings: ["--listen", "127.0.0.1:8090", "stage:2", "cams:1"], scene)
+}
+
+// Sends text on the named connection, which stays open, and returns what arrives.
+fn send(connection: Str, text: Str) -> Text {
+  write_bytes(connection, text, 200ms).bytes().utf8_lossy()
+}
+
+fn receive(connection: Str) -> Text { send(connection, "") }
+
+fn expect_goodbye(connection: Str, text: [u8], reason: Str) {
+  reply = write_bytes(connection, text, 1s)
+  expect reply.bytes().utf8_lossy() == "bye {reason}\n"
+  expect reply.is_closed()
+}
+
+// Signs a pack in, on a connection of the same name.
+fn connect(pack: Str, channels: [Str]) {
+  expect send(pack, "pack {pack}\n") == "ok\n"
+  for channel in channels { expect send(pack, "join {channel}\n") == "ok\n" }
+}
+
+test "a pack joins and leaves the channels that exist" {
+  with_station(() => {
+    connect("ann", ["stage", "stage", "cams"])
+    expect send("ann", "leave cams\r\nleave cams\nping\n") == "ok\nok\nok\n"
+    expect send("ann", "join bar\nleave bar\n") == "error unknown_channel\n".repeat(2)
+  })
+}
+
+test "a name belongs to one connection at a time" {
+  with_station(() => {
+    connect("ann", [])
+    expect_goodbye("second", "pack ann\n", "name_taken")
+    expect_goodbye("third", "pack ann\n", "name_taken")
+    close("ann")
+    wait(100ms)
+    expect send("fourth", "pack ann\n") == "ok\n"
+  })
+}
+
+test "a line that isn't a command ends the connection" {
+  with_station(() => {
+    expect_goodbye("a", "join stage\n", "bad_command")
+    expect_goodbye("b", "pack an/n\n", "bad_command")
+    connect("ann", [])
+    line = each("dance", "", "join", "join stage cams", "pack bo", "join {"a".repeat(300)}")
+    expect_goodbye("ann", "{line}\nping\n", "bad_command")
+    connect("bo", [])
+    expect_goodbye("bo", [0xff, '\n'], "bad_command")
+  })
+}
+
+test "the station doesn't start with bad channels" {
+  scenarios.run(main, autostart: false, () => {
+    channels = each("", "stage", "stage:0", "stage:-1", "stage:two", ":2", "stage:1 stage:2")
+    result = run_command("--listen 127.0.0.1:8090 {channels}")
+    expect result.exit_code == 2
+    expect result.stderr.contains("channel") or result.stderr.contains("isn't a name and a limit")
+  })
+}
+
+test "a shutdown tells the packs, and doesn't wait for them" {
+  with_station(() => {
+    connect("ann", ["stage"])
+    since = checkpoint()
+    send_sigterm()
+    expect since.exit_codes() == [0]
+    expect checkpoint().at - since.at < 1000
+    expect receive("ann") == "bye shutting_down\n"
+  })
+}

@@ -1,0 +1,69 @@
+// Handles one connection: it reads each line, passes it to the owner, and sends the reply.
+import net
+import tasks
+import server/listener { Connection, EndReason }
+import ./name { Name }
+import ./owner
+import ./protocol { Goodbye, max_line_size }
+import ./roster { Roster }
+import ./station { Reply, Request }
+
+pub const options: listener.Options = listener.Options {
+  files_per_connection: 0,
+  shutdown_timeout: 4s,
+}
+
+pub fn handle_connection(edit connection: Connection) fails EndReason {
+  connection.mark_idle()
+  match protocol.parse_greeting(connection.read_line(max_line_size)) {
+    some(:pack(name)) => serve_pack(edit connection, name)
+    none => say_goodbye(edit connection, :bad_command)
+  }
+}
+
+// However a pack's connection ends, even in a panic, this is dropped, and that runs the cleanup.
+unique type SignedInPack { name: Name } cleanup disconnect(name)
+
+// The name is freed last, so that a new pack of that name can't inherit this one's channels.
+fn disconnect(pack: Name) {
+  // This only goes unanswered once the owner has stopped, and the channels are gone with it.
+  _ = tasks.uncanceled(forever, () => owner.ask(:pack(pack, :disconnect)))
+  Roster.sign_out(pack)
+}
+
+fn serve_pack(edit connection: Connection, name: Name) fails EndReason {
+  if not Roster.sign_in(name) { return say_goodbye(edit connection, :name_taken) }
+  pack = SignedInPack { name }
+  connection.send(protocol.format_reply(:ok))
+  loop {
+    connection.mark_idle()
+    line = connection.read_line(max_line_size)
+    reply: Reply = match protocol.parse_pack_command(line) {
+      some(:ping) => :ok
+      some(:action(action)) => ask_owner(:pack(pack.name, action))
+      // The client may be speaking some other protocol, so its later lines mustn't run.
+      none => return say_goodbye(edit connection, :bad_command)
+    }
+
+    connection.send(protocol.format_reply(reply))
+  }
+}
+
+fn ask_owner(request: Request) -> Reply fails EndReason { owner.ask(request) else fail :draining }
+
+fn say_goodbye(edit connection: Connection, goodbye: Goodbye) fails EndReason {
+  connection.send(protocol.format_goodbye(goodbye))
+}
+
+// The listener calls this whenever a connection ends, unless handle_connection returned normally.
+pub fn on_end(socket: net.Conn, reason: EndReason) {
+  goodbye: Goodbye = match reason {
+    :full => :station_full
+    :idle => :silent
+    :too_long => :bad_command
+    :draining => :shutting_down
+    :stopped(_) | :closed | :aborted => return
+  }
+
+  _ = Net.write(socket, protocol.format_goodbye(goodbye))
+}
