@@ -1,4 +1,5 @@
 // These tests run the real main on a simulated network and clock.
+import tasks
 import server/scenarios { checkpoint, close, run_command, send_sigterm, wait, write_bytes }
 
 with scenarios
@@ -74,5 +75,82 @@ test "a shutdown tells the packs, and doesn't wait for them" {
     expect since.exit_codes() == [0]
     expect checkpoint().at - since.at < 1000
     expect receive("ann") == "bye shutting_down\n"
+  })
+}
+
+// Ann and Bo have the stage's two floors, and Cy and then Di are waiting.
+fn fill_stage() {
+  for pack in ["ann", "bo", "cy", "di"] { connect(pack, ["stage", "cams"]) }
+  expect send("ann", "talk stage\n") == "talking stage\nok\n"
+  expect send("bo", "talk stage\n") == "talking stage\nok\n"
+  expect send("cy", "talk stage\n") == "waiting stage 1\nok\n"
+  expect send("di", "talk stage\n") == "waiting stage 2\nok\n"
+}
+
+test "late talkers get the floor in the order that they pressed talk" {
+  with_station(() => {
+    fill_stage()
+    expect send("ann", "release\ntalk stage\n") == "off stage\nok\nwaiting stage 2\nok\n"
+    expect ["bo", "cy", "di"].map(receive) == ["", "talking stage\n", "waiting stage 1\n"]
+
+    expect send("di", "release\nrelease\n") == "off stage\nok\nok\n"
+    expect ["ann", "bo", "cy"].map(receive) == ["waiting stage 1\n", "", ""]
+  })
+}
+
+test "pressing talk or joining again keeps a pack's place" {
+  with_station(() => {
+    fill_stage()
+    expect send("ann", "talk stage\n") == "talking stage\nok\n"
+    expect send("cy", "join stage\ntalk stage\n") == "ok\nwaiting stage 1\nok\n"
+    expect receive("di") == ""
+  })
+}
+
+test "a pack that releases or goes away leaves every queue and floor" {
+  with_station(() => {
+    fill_stage()
+    expect send("cy", "talk cams\n") == "talking cams\nok\n"
+    expect send("di", "talk cams\n") == "waiting cams 1\nok\n"
+    match each(0..3) {
+      0 => expect send("cy", "release\n") == "off stage\noff cams\nok\n"
+      1 => expect_goodbye("cy", "dance\n", "bad_command")
+      else => close("cy")
+    }
+
+    expect receive("di") == "waiting stage 1\ntalking cams\n"
+  })
+}
+
+test "only a member may talk, and leaving gives up just that channel" {
+  with_station(() => {
+    fill_stage()
+    expect send("ann", "talk cams\nleave stage\n") == "talking cams\nok\noff stage\nok\n"
+    expect receive("cy") == "talking stage\n"
+    expect send("ann", "talk stage\ntalk bar\n") == "error not_member\nerror unknown_channel\n"
+    expect send("bo", "talk cams\n") == "waiting cams 1\nok\n"
+  })
+}
+
+test "a pack that comes back starts with no channels" {
+  with_station(() => {
+    fill_stage()
+    close("ann")
+    wait(100ms)
+    expect send("ann", "pack ann\ntalk stage\n") == "ok\nerror not_member\n"
+  })
+}
+
+test "packs that press at once each get a different place" {
+  with_station(() => {
+    packs = ["ann", "bo", "cy", "di"]
+    for pack in packs { connect(pack, ["stage"]) }
+    replies = simulate(only: [], () => tasks.map(packs, pack => send(pack, "talk stage\n")))
+    expect replies.sorted() == [
+      "talking stage\nok\n",
+      "talking stage\nok\n",
+      "waiting stage 1\nok\n",
+      "waiting stage 2\nok\n",
+    ]
   })
 }

@@ -1,4 +1,5 @@
 // The lines that clients and the station send each other. README.md describes them.
+import ./channel { Notice }
 import ./name { Name }
 import ./station { Action, Reply }
 
@@ -24,6 +25,8 @@ pub fn parse_pack_command(line: [u8]) -> PackCommand? {
     ["ping"] => :ping
     ["join", channel] => :action(:join(channel))
     ["leave", channel] => :action(:leave(channel))
+    ["talk", channel] => :action(:talk(channel))
+    ["release"] => :action(:release)
     else => none
   }
 }
@@ -32,6 +35,14 @@ pub fn format_reply(reply: Reply) -> Text {
   match reply {
     :ok => "ok\n"
     :refused(refusal) => "error {refusal.name}\n"
+  }
+}
+
+pub fn format_notice(notice: Notice) -> Text {
+  match notice.event {
+    :standing(:talking) => "talking {notice.channel}\n"
+    :standing(:waiting(place)) => "waiting {notice.channel} {place}\n"
+    :standing(:off) => "off {notice.channel}\n"
   }
 }
 

@@ -36,8 +36,14 @@ fn serve_pack(edit connection: Connection, name: Name) fails EndReason {
   pack = SignedInPack { name }
   connection.send(protocol.format_reply(:ok))
   loop {
+    send_notices(edit connection, pack.name)
     connection.mark_idle()
-    line = connection.read_line(max_line_size)
+    line = connection.read_line_or(
+      max_line_size,
+      roster.output_added(name),
+      () => Roster.has_output(name),
+    ) else continue
+
     reply: Reply = match protocol.parse_pack_command(line) {
       some(:ping) => :ok
       some(:action(action)) => ask_owner(:pack(pack.name, action))
@@ -45,8 +51,13 @@ fn serve_pack(edit connection: Connection, name: Name) fails EndReason {
       none => return say_goodbye(edit connection, :bad_command)
     }
 
+    send_notices(edit connection, pack.name)  // What a command caused comes before its reply.
     connection.send(protocol.format_reply(reply))
   }
+}
+
+fn send_notices(edit connection: Connection, pack: Name) fails EndReason {
+  if Roster.has_output(pack) { connection.send(Roster.take_output(pack)) }
 }
 
 fn ask_owner(request: Request) -> Reply fails EndReason { owner.ask(request) else fail :draining }
