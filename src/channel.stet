@@ -6,7 +6,10 @@ pub type Limit = Int where it >= 1
 // Where a pack stands on a channel. The next to get the floor is waiting in place 1.
 pub type Standing = off | talking | waiting(place: Int)
 
-pub type Event = standing(Standing)
+// A channel numbers its call lights from 1, in the order that they arrive.
+pub data Light { number: Int, from: Name }
+
+pub type Event = standing(Standing) | light(Light)
 
 // Something that a pack has to be told.
 pub data Notice { to: Name, channel: Name, event: Event }
@@ -20,6 +23,7 @@ pub type Channel {
   // The packs that are pressing talk, in the order that they pressed it. The first `limit` of them
   // have the floor and the rest are waiting, so nobody has to be moved from a queue to a floor.
   pub readonly line: List<Name> = [],
+  pub readonly light_count: Int = 0,
 }
 
 pub fn Channel.new(name: Name, limit: Limit) -> Channel { Channel { name, limit } }
@@ -52,6 +56,14 @@ pub fn Channel.release(edit self, pack: Name) -> List<Notice> {
   var notices: List<Notice> = [@notice(pack, :standing(:off))]
   for moved in max(position, @limit - 1)..@line.size { notices.push(@standing_notice(moved)) }
   notices
+}
+
+// The pack that flashed sees its own light too, so it knows where that came among the others.
+pub fn Channel.flash(edit self, pack: Name) -> List<Notice> fails NotMember {
+  if not @members.has(pack) { fail NotMember {} }
+  @light_count += 1
+  light = Light { number: @light_count, from: pack }
+  @members.map(member => @notice(member, :light(light)))
 }
 
 // Tells the pack at this position in the line where it stands.

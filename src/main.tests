@@ -154,3 +154,40 @@ test "packs that press at once each get a different place" {
     ]
   })
 }
+
+test "a call light reaches the channel's members, and nobody else" {
+  with_station(() => {
+    connect("ann", ["stage", "cams"])
+    connect("bo", ["stage"])
+    connect("cy", ["cams"])
+    expect send("ann", "flash stage\n") == "light stage 1 ann\nok\n"
+    expect ["bo", "cy"].map(receive) == ["light stage 1 ann\n", ""]
+
+    expect send("cy", "flash stage\nflash bar\n") == "error not_member\nerror unknown_channel\n"
+    expect send("cy", "flash cams\n") == "light cams 1 cy\nok\n"
+    expect send("bo", "leave stage\n") == "ok\n"
+    expect send("cy", "join stage\nflash stage\n") == "ok\nlight stage 2 cy\nok\n"
+    expect ["ann", "bo"].map(receive) == ["light cams 1 cy\nlight stage 2 cy\n", ""]
+  })
+}
+
+test "lights that are flashed at once reach every member in the same order" {
+  with_station(() => {
+    packs = ["ann", "bo", "cy"]
+    for pack in packs { connect(pack, ["stage"]) }
+    replies =
+      simulate(only: [], () => tasks.map(packs, pack => send(pack, "flash stage\n".repeat(2))))
+
+    var seen = List<List<Text>>()
+    for index, pack in packs {
+      text = replies[index] + receive(pack)
+      seen.push(text.lines().filter(line => line != "ok").map(line => copy line))
+    }
+
+    expect seen.all(lights => lights == seen[0]) and seen[0].size == 6
+    for index, light in seen[0] { expect light.starts_with("light stage {index + 1} ") }
+    for pack in packs {
+      expect seen[0].count(light => light.ends_with(" {pack}")) == 2
+    }
+  })
+}

@@ -27,6 +27,7 @@ pub fn parse_pack_command(line: [u8]) -> PackCommand? {
     ["leave", channel] => :action(:leave(channel))
     ["talk", channel] => :action(:talk(channel))
     ["release"] => :action(:release)
+    ["flash", channel] => :action(:flash(channel))
     else => none
   }
 }
@@ -43,6 +44,7 @@ pub fn format_notice(notice: Notice) -> Text {
     :standing(:talking) => "talking {notice.channel}\n"
     :standing(:waiting(place)) => "waiting {notice.channel} {place}\n"
     :standing(:off) => "off {notice.channel}\n"
+    :light(light) => "light {notice.channel} {light.number} {light.from}\n"
   }
 }
 

@@ -4,7 +4,7 @@ import ./channel { Channel, NotMember, Notice }
 import ./name { Name }
 
 // What a pack can ask for. A Text is the name of a channel, which may not exist.
-pub type Action = join(Text) | leave(Text) | talk(Text) | release | disconnect
+pub type Action = join(Text) | leave(Text) | talk(Text) | release | flash(Text) | disconnect
 
 pub type Request = pack(Name, Action)
 
@@ -37,6 +37,7 @@ fn Station.act(edit self, pack: Name, action: Action) -> List<Notice> {
     :leave(name) => @channels[@find(name)].leave(pack)
     :talk(name) => @channels[@find(name)].press(pack)
     :release => @release(pack)
+    :flash(name) => @channels[@find(name)].flash(pack)
     :disconnect => @disconnect(pack)
   }
 }
