@@ -1,18 +1,30 @@
 // One party-line channel and its rules.
 import ./name { Name }
 
+const max_flashers = 100  // how many of the packs that flashed the console is shown
+
 pub type Limit = Int where it >= 1
 
 // Where a pack stands on a channel. The next to get the floor is waiting in place 1.
 pub type Standing = off | talking | waiting(place: Int)
 
 // A channel numbers its call lights from 1, in the order that they arrive.
-pub data Light { number: Int, from: Name }
+pub data Light { number: Int, from: Name, at: Moment }
 
-pub type Event = standing(Standing) | light(Light)
+// A pack that gets `cut` was forced off by the director.
+pub type Event = standing(Standing) | cut | light(Light)
 
 // Something that a pack has to be told.
 pub data Notice { to: Name, channel: Name, event: Event }
+
+// What the console is shown of a channel.
+pub data Listing {
+  name: Name,
+  limit: Limit,
+  talkers: List<Name>,
+  waiting: List<Name>,
+  lights: List<Light>,
+}
 
 pub data NotMember {}
 
@@ -24,6 +36,8 @@ pub type Channel {
   // have the floor and the rest are waiting, so nobody has to be moved from a queue to a floor.
   pub readonly line: List<Name> = [],
   pub readonly light_count: Int = 0,
+  // Each pack's latest light, oldest first, so that one that keeps flashing can't hide the others.
+  pub readonly latest_lights: List<Light> = [],
 }
 
 pub fn Channel.new(name: Name, limit: Limit) -> Channel { Channel { name, limit } }
@@ -31,6 +45,16 @@ pub fn Channel.new(name: Name, limit: Limit) -> Channel { Channel { name, limit 
 pub fn Channel.talkers(self) -> [Name] { @line[..min(@limit, @line.size)] }
 
 pub fn Channel.waiting(self) -> [Name] { @line[min(@limit, @line.size)..] }
+
+pub fn Channel.listing(self) -> Listing {
+  Listing {
+    name: @name,
+    limit: @limit,
+    talkers: @talkers(),
+    waiting: @waiting(),
+    lights: @latest_lights,
+  }
+}
 
 pub fn Channel.join(edit self, pack: Name) { @members.add(pack) }
 
@@ -58,11 +82,22 @@ pub fn Channel.release(edit self, pack: Name) -> List<Notice> {
   notices
 }
 
+// Forces the talkers off. They stay members, and one that presses again goes to the back.
+pub fn Channel.cut(edit self) -> List<Notice> {
+  var notices = @talkers().map(talker => @notice(talker, :cut))
+  @line.remove_range(0, min(@limit, @line.size))
+  for moved in 0..@line.size { notices.push(@standing_notice(moved)) }
+  notices
+}
+
 // The pack that flashed sees its own light too, so it knows where that came among the others.
-pub fn Channel.flash(edit self, pack: Name) -> List<Notice> fails NotMember {
+pub fn Channel.flash(edit self, pack: Name, now: Moment) -> List<Notice> fails NotMember {
   if not @members.has(pack) { fail NotMember {} }
   @light_count += 1
-  light = Light { number: @light_count, from: pack }
+  light = Light { number: @light_count, from: pack, at: now }
+  @latest_lights.retain(earlier => earlier.from != pack)
+  if @latest_lights.size >= max_flashers { _ = @latest_lights.remove(0) }
+  @latest_lights.push(light)
   @members.map(member => @notice(member, :light(light)))
 }
 

@@ -1,10 +1,11 @@
-// partyline --listen HOST:PORT NAME:LIMIT...
+// CONSOLE_TOKENS=NAME:TOKEN partyline --listen HOST:PORT NAME:LIMIT...
 //
 // A base station for party-line beltpacks. README.md describes its protocol.
 
 import cli
 import net
 import tasks
+import server/config
 import server/listener
 import server/mailbox
 import ./channel { Channel, Limit }
@@ -14,7 +15,7 @@ import ./roster { Roster }
 import ./session
 import ./station { Station }
 
-// A base station for party-line beltpacks.
+// A base station for party-line beltpacks. Set CONSOLE_TOKENS to NAME:TOKEN for the console.
 data Options {
   channels: List<Text>,  // each channel, and how many may talk on it at once, as in stage:2
   listen: net.Address,   // where packs and consoles connect
@@ -47,13 +48,14 @@ fn parse_station(arguments: [Text]) -> Station fails cli.Error {
 fn main() {
   Options { channels, listen: address } = cli.read<Options>("partyline")
   station = parse_station(channels)
+  tokens = config.tokens_from_env("CONSOLE_TOKENS")
   with Requests = mailbox.new(), Roster = roster.new() {
     has_listened = listener.serve(
       address.host,
       address.port,
       session.options,
       port => Console.line("listening on {address.line_with_port(port)}"),
-      connection => session.handle_connection(edit connection),
+      connection => session.handle_connection(edit connection, tokens),
       session.on_end,
       background: () => owner.run(station),
     )

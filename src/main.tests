@@ -4,8 +4,14 @@ import server/scenarios { checkpoint, close, run_command, send_sigterm, wait, wr
 
 with scenarios
 
+const token = "5f0c1d7e9a4b2c68d3e1f70a9b8c4d52"
+
 fn with_station(scene: fn()) {
-  scenarios.run(main, settings: ["--listen", "127.0.0.1:8090", "stage:2", "cams:1"], scene)
+  scenarios.run(
+    main,
+    settings: ["CONSOLE_TOKENS=dee:{token}", "--listen", "127.0.0.1:8090", "stage:2", "cams:1"],
+    scene,
+  )
 }
 
 // Sends text on the named connection, which stays open, and returns what arrives.
@@ -189,5 +195,70 @@ test "lights that are flashed at once reach every member in the same order" {
     for pack in packs {
       expect seen[0].count(light => light.ends_with(" {pack}")) == 2
     }
+  })
+}
+
+fn connect_console() { expect send("console", "console {token}\n") == "ok\n" }
+
+test "the console lists who is talking, who is waiting and who flashed" {
+  with_station(() => {
+    connect_console()
+    expect send("console", "ping\nlist\n") == "ok\nchannel stage 2\nchannel cams 1\nok\n"
+
+    fill_stage()
+    flashed_at = checkpoint().at / 1000
+    _ = send("di", "flash cams\n")
+    _ = send("bo", "flash stage\nflash stage\n")
+    close("di")
+    wait(100ms)
+    expect send("console", "list\n") == """
+      channel stage 2
+      talking stage ann
+      talking stage bo
+      waiting stage 1 cy
+      flashed stage 2 bo {flashed_at}
+      channel cams 1
+      flashed cams 1 di {flashed_at}
+      ok
+
+      """
+  })
+}
+
+test "the console forces a channel's talkers off, and the queue moves up" {
+  with_station(() => {
+    fill_stage()
+    expect send("ann", "talk cams\n") == "talking cams\nok\n"
+    connect_console()
+    since = checkpoint()
+    expect send("console", "cut stage\ncut bar\n") == "ok\nerror unknown_channel\n"
+    expect ["ann", "bo"].map(receive) == ["cut stage\n", "cut stage\n"]
+    expect ["cy", "di"].map(receive) == ["talking stage\n", "talking stage\n"]
+    expect since.log_lines().count(line => line.contains("forced the talkers off")) == 1
+
+    expect send("ann", "talk stage\n") == "waiting stage 1\nok\n"
+    expect send("bo", "talk cams\n") == "waiting cams 1\nok\n"
+  })
+}
+
+test "only a console with the token may list or cut, and it can't talk" {
+  with_station(() => {
+    since = checkpoint()
+    fill_stage()
+    order = each("list", "cut stage")
+    expect_goodbye("stranger", "{order}\n", "bad_command")
+    expect_goodbye("guesser", "console {token}0\n{order}\n", "bad_token")
+    expect_goodbye("di", "{order}\n", "bad_command")
+    connect_console()
+    expect_goodbye("console", "talk stage\n", "bad_command")
+    expect ["ann", "bo", "cy"].map(receive) == ["", "", ""]
+    expect since.places_reached(token) == []
+  })
+}
+
+test "the station doesn't start without a console token" {
+  scenarios.run(main, autostart: false, () => {
+    result = run_command("--listen 127.0.0.1:8090 stage:2")
+    expect result.exit_code == 2 and result.stderr.contains("CONSOLE_TOKENS")
   })
 }

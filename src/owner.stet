@@ -10,7 +10,7 @@ pub shared port Requests = mailbox.Mailbox<Request, Reply>
 pub fn run(initial: Station) {
   var station = copy initial
   mailbox.serve(Requests, request => {
-    outcome = station.handle(request)
+    outcome = station.handle(request, Clock.now())
     Roster.post(outcome.notices)
     outcome.reply
   })

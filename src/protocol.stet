@@ -1,21 +1,30 @@
 // The lines that clients and the station send each other. README.md describes them.
-import ./channel { Notice }
+import ./channel { Listing, Notice }
 import ./name { Name }
-import ./station { Action, Reply }
+import ./station { Action, Order, Reply }
 
 pub const max_line_size = 256
 
 // A connection's first line.
-pub type Greeting = pack(Name)
+pub type Greeting = pack(Name) | console(token: Text)
 
 pub type PackCommand = ping | action(Action)
+pub type ConsoleCommand = ping | order(Order)
 
 // Why the station ends a connection.
-pub type Goodbye = bad_command | name_taken | station_full | silent | shutting_down
+pub type Goodbye =
+  | bad_command
+  | bad_token
+  | try_later
+  | name_taken
+  | station_full
+  | silent
+  | shutting_down
 
 pub fn parse_greeting(line: [u8]) -> Greeting? {
   match (try line.utf8()).words().list() {
     ["pack", name] => :pack(try Name.of(name))
+    ["console", token] => :console(token)
     else => none
   }
 }
@@ -32,11 +41,33 @@ pub fn parse_pack_command(line: [u8]) -> PackCommand? {
   }
 }
 
+pub fn parse_console_command(line: [u8]) -> ConsoleCommand? {
+  match (try line.utf8()).words().list() {
+    ["ping"] => :ping
+    ["list"] => :order(:list)
+    ["cut", channel] => :order(:cut(channel))
+    else => none
+  }
+}
+
 pub fn format_reply(reply: Reply) -> Text {
   match reply {
     :ok => "ok\n"
+    :listed(listings) => "{listings.map(format_listing).join("")}ok\n"
     :refused(refusal) => "error {refusal.name}\n"
   }
+}
+
+fn format_listing(listing: Listing) -> Text {
+  channel = listing.name
+  var text = "channel {channel} {listing.limit}\n"
+  for pack in listing.talkers { text.add("talking {channel} {pack}\n") }
+  for index, pack in listing.waiting { text.add("waiting {channel} {index + 1} {pack}\n") }
+  for light in listing.lights {
+    text.add("flashed {channel} {light.number} {light.from} {light.at.seconds()}\n")
+  }
+
+  text
 }
 
 pub fn format_notice(notice: Notice) -> Text {
@@ -44,6 +75,7 @@ pub fn format_notice(notice: Notice) -> Text {
     :standing(:talking) => "talking {notice.channel}\n"
     :standing(:waiting(place)) => "waiting {notice.channel} {place}\n"
     :standing(:off) => "off {notice.channel}\n"
+    :cut => "cut {notice.channel}\n"
     :light(light) => "light {notice.channel} {light.number} {light.from}\n"
   }
 }

@@ -1,6 +1,8 @@
 // Handles one connection: it reads each line, passes it to the owner, and sends the reply.
 import net
 import tasks
+import server/auth_throttle
+import server/config
 import server/listener { Connection, EndReason }
 import ./name { Name }
 import ./owner
@@ -13,10 +15,17 @@ pub const options: listener.Options = listener.Options {
   shutdown_timeout: 4s,
 }
 
-pub fn handle_connection(edit connection: Connection) fails EndReason {
+pub fn handle_connection(edit connection: Connection, tokens: config.Tokens) fails EndReason {
   connection.mark_idle()
   match protocol.parse_greeting(connection.read_line(max_line_size)) {
     some(:pack(name)) => serve_pack(edit connection, name)
+    some(:console(token)) => match auth_throttle.verify_token_text(
+      connection.socket, token, tokens,
+    ) {
+      :valid(director) => serve_console(edit connection, director)
+      :invalid => say_goodbye(edit connection, :bad_token)
+      :try_later => say_goodbye(edit connection, :try_later)
+    }
     none => say_goodbye(edit connection, :bad_command)
   }
 }
@@ -58,6 +67,25 @@ fn serve_pack(edit connection: Connection, name: Name) fails EndReason {
 
 fn send_notices(edit connection: Connection, pack: Name) fails EndReason {
   if Roster.has_output(pack) { connection.send(Roster.take_output(pack)) }
+}
+
+fn serve_console(edit connection: Connection, director: Str) fails EndReason {
+  connection.send(protocol.format_reply(:ok))
+  loop {
+    connection.mark_idle()
+    command = protocol.parse_console_command(connection.read_line(max_line_size))
+      else return say_goodbye(edit connection, :bad_command)
+    reply: Reply = match command {
+      :ping => :ok
+      :order(order) => ask_owner(:console(order))
+    }
+
+    if command is :order(:cut(channel)) and reply is :ok {
+      Log.line("{director} forced the talkers off {channel}")
+    }
+
+    connection.send(protocol.format_reply(reply))
+  }
 }
 
 fn ask_owner(request: Request) -> Reply fails EndReason { owner.ask(request) else fail :draining }

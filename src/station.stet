@@ -1,34 +1,42 @@
 // The base station's channels, and what each request does to them. Nothing here waits or uses a
 // port.
-import ./channel { Channel, NotMember, Notice }
+import ./channel { Channel, Listing, NotMember, Notice }
 import ./name { Name }
 
 // What a pack can ask for. A Text is the name of a channel, which may not exist.
 pub type Action = join(Text) | leave(Text) | talk(Text) | release | flash(Text) | disconnect
 
-pub type Request = pack(Name, Action)
+// What the console can ask for.
+pub type Order = list | cut(Text)
+
+pub type Request = pack(Name, Action) | console(Order)
 
 pub type Refusal = unknown_channel | not_member
-pub type Reply = ok | refused(Refusal)
+pub type Reply = ok | listed(List<Listing>) | refused(Refusal)
 
 // The reply goes to whoever made the request.
 pub data Outcome { reply: Reply = :ok, notices: List<Notice> = [] }
 
 pub data Station { channels: List<Channel> }
 
-pub fn Station.handle(edit self, request: Request) -> Outcome {
-  :pack(pack, action) = request
-  notices = @act(pack, action) catch e {
+pub fn Station.handle(edit self, request: Request, now: Moment) -> Outcome {
+  @carry_out(request, now) catch e {
     match e {
-      Refusal(refusal) => return Outcome { reply: :refused(refusal) }
-      NotMember(_) => return Outcome { reply: :refused(:not_member) }
+      Refusal(refusal) => Outcome { reply: :refused(refusal) }
+      NotMember(_) => Outcome { reply: :refused(:not_member) }
     }
   }
-
-  Outcome { notices }
 }
 
-fn Station.act(edit self, pack: Name, action: Action) -> List<Notice> {
+fn Station.carry_out(edit self, request: Request, now: Moment) -> Outcome {
+  match request {
+    :pack(pack, action) => Outcome { notices: @act(pack, action, now) }
+    :console(:cut(name)) => Outcome { notices: @channels[@find(name)].cut() }
+    :console(:list) => Outcome { reply: :listed(@channels.map(channel => channel.listing())) }
+  }
+}
+
+fn Station.act(edit self, pack: Name, action: Action, now: Moment) -> List<Notice> {
   match action {
     :join(name) => {
       @channels[@find(name)].join(pack)
@@ -37,7 +45,7 @@ fn Station.act(edit self, pack: Name, action: Action) -> List<Notice> {
     :leave(name) => @channels[@find(name)].leave(pack)
     :talk(name) => @channels[@find(name)].press(pack)
     :release => @release(pack)
-    :flash(name) => @channels[@find(name)].flash(pack)
+    :flash(name) => @channels[@find(name)].flash(pack, now)
     :disconnect => @disconnect(pack)
   }
 }
