@@ -262,3 +262,37 @@ test "the station doesn't start without a console token" {
     expect result.exit_code == 2 and result.stderr.contains("CONSOLE_TOKENS")
   })
 }
+
+test "a silent pack loses the floor after ten seconds, whatever it's being sent" {
+  with_station(() => {
+    connect("ann", ["cams"])
+    connect("bo", ["cams"])
+    expect send("ann", "talk cams\n") == "talking cams\nok\n"
+    silent_since = checkpoint().at
+    _ = write_bytes("ann", each("", "rel"), 0s)  // It may die partway through a line.
+    expect send("bo", "talk cams\n") == "waiting cams 1\nok\n"
+
+    while not send("bo", "flash cams\n").contains("talking cams\n") {
+      expect checkpoint().at - silent_since < 10_500
+      wait(200ms)
+    }
+
+    expect checkpoint().at - silent_since >= 9_800
+    expect receive("ann").ends_with("bye silent\n")
+    connect("ann", [])
+  })
+}
+
+test "a pack that pings keeps the floor, and a console may be quiet for longer" {
+  with_station(() => {
+    connect_console()
+    connect("ann", ["cams"])
+    expect send("ann", "talk cams\n") == "talking cams\nok\n"
+    for _ in 0..7 {
+      wait(9s)
+      expect send("ann", "ping\n") == "ok\n"
+    }
+
+    expect send("console", "list\n") == "channel stage 2\nchannel cams 1\ntalking cams ann\nok\n"
+  })
+}

@@ -10,7 +10,14 @@ import ./protocol { Goodbye, max_line_size }
 import ./roster { Roster }
 import ./station { Reply, Request }
 
+// A pack with a dead battery or out of range closes nothing, so only its silence shows that it's
+// gone.
+const pack_idle_timeout = 10s
+const console_idle_timeout = 10m
+
 pub const options: listener.Options = listener.Options {
+  idle_timeout: pack_idle_timeout,
+  write_timeout: 5s,  // A pack's commands aren't read while a write to it is stuck.
   files_per_connection: 0,
   shutdown_timeout: 4s,
 }
@@ -19,12 +26,12 @@ pub fn handle_connection(edit connection: Connection, tokens: config.Tokens) fai
   connection.mark_idle()
   match protocol.parse_greeting(connection.read_line(max_line_size)) {
     some(:pack(name)) => serve_pack(edit connection, name)
-    some(:console(token)) => match auth_throttle.verify_token_text(
-      connection.socket, token, tokens,
-    ) {
-      :valid(director) => serve_console(edit connection, director)
-      :invalid => say_goodbye(edit connection, :bad_token)
-      :try_later => say_goodbye(edit connection, :try_later)
+    some(:console(token)) => {
+      match auth_throttle.verify_token_text(connection.socket, token, tokens) {
+        :valid(director) => serve_console(edit connection, director)
+        :invalid => say_goodbye(edit connection, :bad_token)
+        :try_later => say_goodbye(edit connection, :try_later)
+      }
     }
     none => say_goodbye(edit connection, :bad_command)
   }
@@ -70,6 +77,7 @@ fn send_notices(edit connection: Connection, pack: Name) fails EndReason {
 }
 
 fn serve_console(edit connection: Connection, director: Str) fails EndReason {
+  connection.idle_timeout = console_idle_timeout
   connection.send(protocol.format_reply(:ok))
   loop {
     connection.mark_idle()
