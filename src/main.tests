@@ -206,6 +206,7 @@ test "the console lists who is talking, who is waiting and who flashed" {
     expect send("console", "ping\nlist\n") == "ok\nchannel stage 2\nchannel cams 1\nok\n"
 
     fill_stage()
+    wait(Duration.from_ms(1000 - checkpoint().at % 1000))  // so all the flashes are in one second
     flashed_at = checkpoint().at / 1000
     _ = send("di", "flash cams\n")
     _ = send("bo", "flash stage\nflash stage\n")
@@ -294,5 +295,72 @@ test "a pack that pings keeps the floor, and a console may be quiet for longer" 
     }
 
     expect send("console", "list\n") == "channel stage 2\nchannel cams 1\ntalking cams ann\nok\n"
+  })
+}
+
+test "a pack that flashes too fast is refused, but can still release" {
+  with_station(() => {
+    connect("ann", ["stage"])
+    connect("bo", ["stage"])
+    lines = send("ann", "talk stage\n" + "flash stage\n".repeat(101) + "release\n").lines()
+    expect lines.last_items(3) == ["error too_fast", "off stage", "ok"]
+    expect receive("bo").lines().size == 100
+    expect send("ann", "flash stage\n") == "light stage 101 ann\nok\n"
+  })
+}
+
+// Flashes a thousand lights of about 50 bytes each, from ten packs that then go away.
+fn flash_thousand(channel: Str) {
+  _ = tasks.map_index(10, index => {
+    pack = "flasher-{index.zero_pad(24)}"
+    _ = send(pack, "pack {pack}\njoin {channel}\n" + "flash {channel}\n".repeat(100))
+    close(pack)
+  })
+
+  wait(10ms)
+}
+
+test "a pack that stops reading loses the floor, and the others miss nothing" {
+  with_station(() => {
+    connect("ann", ["cams"])
+    connect("bo", ["cams"])
+    expect send("ann", "talk cams\n") == "talking cams\nok\n"
+    expect send("bo", "talk cams\n") == "waiting cams 1\nok\n"
+
+    // This is all over before a timeout could drop Ann.
+    started_at = checkpoint().at
+    var heard = ""
+    for _ in 0..8 {
+      flash_thousand("cams")
+      heard.add(receive("bo"))
+    }
+
+    expect checkpoint().at - started_at < 5000
+    expect heard.count("talking cams\n") == 1
+    expect_lights_in_order(heard.replace("talking cams\n", "").lines(), 8000)
+
+    // What Ann was sent before she fell behind has no gaps.
+    lines = receive("ann").lines()
+    expect lines.last() == "bye too_slow"
+    expect_lights_in_order(lines[..lines.size - 1], lines.size - 1)
+  })
+}
+
+fn expect_lights_in_order(lines: [Str], count: Size) {
+  expect lines.size == count
+  for index, line in lines { expect line.starts_with("light cams {index + 1} ") }
+}
+
+test "a pack that takes nothing for five seconds is dropped" {
+  with_station(() => {
+    connect("ann", ["stage", "cams"])
+    connect("bo", ["stage"])
+    connect("cy", ["stage"])
+    for pack in ["ann", "bo", "cy"] { _ = send(pack, "talk stage\n") }
+    for _ in 0..2 { flash_thousand("cams") }  // That fills its socket, but not its outbox.
+    wait(4s)
+    expect receive("cy") == ""
+    wait(1s)
+    expect receive("cy") == "talking stage\n"
   })
 }

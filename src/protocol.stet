@@ -19,6 +19,7 @@ pub type Goodbye =
   | name_taken
   | station_full
   | silent
+  | too_slow
   | shutting_down
 
 pub fn parse_greeting(line: [u8]) -> Greeting? {

@@ -6,35 +6,54 @@ import ./channel { Notice }
 import ./name { Name }
 import ./protocol
 
+const max_packs = 1000  // The listener has room for more, so a console can still connect.
+const max_outbox_size = 256 << 10
 const notice_added = tasks.Notify.new()
 
 pub shared port Roster = Packs { sign_in, sign_out, post, has_output, take_output }
 
-pub type Packs { outboxes: Map<Name, Text> = Map() }
+// A pack that has missed a notice gets no later ones, so it never sees a gap.
+type Outbox = lines(Text) | overflowed
+
+pub type SignIn = accepted | name_taken | full
+
+pub type Packs { outboxes: Map<Name, Outbox> = Map() }
 
 pub fn new() -> Packs { Packs {} }
 
 // This is woken when the pack has something new to be sent.
 pub fn output_added(pack: Name) -> tasks.Notify { notice_added.derive_from_text(pack) }
 
-// Returns false if the name is in use.
-pub fn Packs.sign_in(edit self, pack: Name) -> Bool {
-  if @outboxes.has(pack) { return false }
-  @outboxes[pack] = ""
-  true
+pub fn Packs.sign_in(edit self, pack: Name) -> SignIn {
+  if @outboxes.has(pack) { return :name_taken }
+  if @outboxes.size >= max_packs { return :full }
+  @outboxes[pack] = :lines("")
+  :accepted
 }
 
 pub fn Packs.sign_out(edit self, pack: Name) { @outboxes.swap_remove(pack) }
 
-pub fn Packs.post(edit self, notices: [Notice]) {
+// Returns the packs whose outboxes this made overflow.
+pub fn Packs.post(edit self, notices: [Notice]) -> List<Name> {
+  var overflowed = List<Name>()
   for notice in notices {
-    edit outbox =
-      @outboxes.get(notice.to) else panic("a pack leaves its channels before it signs out")
-    if outbox.is_empty() { output_added(notice.to).wake_all() }
-    outbox.add(protocol.format_notice(notice))
+    edit outbox = @outboxes.get(notice.to) else panic("a pack signed out but is still on a channel")
+    if edit outbox is :lines(text) {
+      if text.is_empty() { output_added(notice.to).wake_all() }
+      text.add(protocol.format_notice(notice))
+      if text.size > max_outbox_size {
+        outbox = :overflowed
+        overflowed.push(notice.to)
+      }
+    }
   }
+
+  overflowed
 }
 
-pub fn Packs.has_output(self, pack: Name) -> Bool { not @outboxes[pack].is_empty() }
+pub fn Packs.has_output(self, pack: Name) -> Bool { @outboxes[pack] != :lines("") }
 
-pub fn Packs.take_output(edit self, pack: Name) -> Text { replace(edit @outboxes[pack], "") }
+// Returns none if the pack's outbox has overflowed.
+pub fn Packs.take_output(edit self, pack: Name) -> Text? {
+  if edit @outboxes[pack] is :lines(text) { replace(edit text, "") } else { none }
+}

@@ -1,12 +1,13 @@
 // Handles one connection: it reads each line, passes it to the owner, and sends the reply.
 import net
+import rate_limit
 import tasks
 import server/auth_throttle
 import server/config
 import server/listener { Connection, EndReason }
 import ./name { Name }
 import ./owner
-import ./protocol { Goodbye, max_line_size }
+import ./protocol { Goodbye, PackCommand, max_line_size }
 import ./roster { Roster }
 import ./station { Reply, Request }
 
@@ -14,6 +15,10 @@ import ./station { Reply, Request }
 // gone.
 const pack_idle_timeout = 10s
 const console_idle_timeout = 10m
+
+// Every member is sent each flash, so without a limit, one stuck button could overflow their
+// outboxes.
+const flash_rate = rate_limit.BucketLimit { n: 20, per: 1s, burst: 100 }
 
 pub const options: listener.Options = listener.Options {
   idle_timeout: pack_idle_timeout,
@@ -48,11 +53,20 @@ fn disconnect(pack: Name) {
 }
 
 fn serve_pack(edit connection: Connection, name: Name) fails EndReason {
-  if not Roster.sign_in(name) { return say_goodbye(edit connection, :name_taken) }
+  match Roster.sign_in(name) {
+    :accepted => {}
+    :name_taken => return say_goodbye(edit connection, :name_taken)
+    :full => return say_goodbye(edit connection, :station_full)
+  }
+
   pack = SignedInPack { name }
-  connection.send(protocol.format_reply(:ok))
+  var flashes = rate_limit.Bucket.full(flash_rate, Clock.monotonic())
+  var reply = protocol.format_reply(:ok)
   loop {
-    send_notices(edit connection, pack.name)
+    // The notices that a command caused go out before its reply.
+    notices = Roster.take_output(pack.name) else return say_goodbye(edit connection, :too_slow)
+    connection.send(notices + replace(edit reply, ""))
+
     connection.mark_idle()
     line = connection.read_line_or(
       max_line_size,
@@ -60,20 +74,21 @@ fn serve_pack(edit connection: Connection, name: Name) fails EndReason {
       () => Roster.has_output(name),
     ) else continue
 
-    reply: Reply = match protocol.parse_pack_command(line) {
-      some(:ping) => :ok
-      some(:action(action)) => ask_owner(:pack(pack.name, action))
-      // The client may be speaking some other protocol, so its later lines mustn't run.
-      none => return say_goodbye(edit connection, :bad_command)
-    }
-
-    send_notices(edit connection, pack.name)  // What a command caused comes before its reply.
-    connection.send(protocol.format_reply(reply))
+    // The client may be speaking some other protocol, so nothing after a bad line is run.
+    command =
+      protocol.parse_pack_command(line) else return say_goodbye(edit connection, :bad_command)
+    reply = protocol.format_reply(run_pack_command(name, command, edit flashes))
   }
 }
 
-fn send_notices(edit connection: Connection, pack: Name) fails EndReason {
-  if Roster.has_output(pack) { connection.send(Roster.take_output(pack)) }
+fn run_pack_command(pack: Name, command: PackCommand, edit flashes: rate_limit.Bucket) -> Reply
+    fails EndReason {
+  :action(action) = command else return :ok
+  if action is :flash(_) and flashes.try_take(flash_rate, Clock.monotonic()) is :wait(_) {
+    return :refused(:too_fast)
+  }
+
+  ask_owner(:pack(pack, action))
 }
 
 fn serve_console(edit connection: Connection, director: Str) fails EndReason {

@@ -11,7 +11,7 @@ pub type Order = list | cut(Text)
 
 pub type Request = pack(Name, Action) | console(Order)
 
-pub type Refusal = unknown_channel | not_member
+pub type Refusal = unknown_channel | not_member | too_fast
 pub type Reply = ok | listed(List<Listing>) | refused(Refusal)
 
 // The reply goes to whoever made the request.
@@ -56,7 +56,7 @@ fn Station.release(edit self, pack: Name) -> List<Notice> {
   notices
 }
 
-fn Station.disconnect(edit self, pack: Name) -> List<Notice> {
+pub fn Station.disconnect(edit self, pack: Name) -> List<Notice> {
   var notices = List<Notice>()
   for edit channel in @channels { notices.append(channel.leave(pack)) }
   notices
