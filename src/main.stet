@@ -44,21 +44,24 @@ fn parse_station(arguments: [Text]) -> Station fails cli.Error {
   Station { channels }
 }
 
-// The exit code is 2 for a bad option, and 1 for any other failure.
-fn main() {
+// Runs the station until it's told to stop. The caller provides Requests and Roster.
+pub fn run() {
   Options { channels, listen: address } = cli.read<Options>("partyline")
   station = parse_station(channels)
   tokens = config.tokens_from_env("CONSOLE_TOKENS")
-  with Requests = mailbox.new(), Roster = roster.new() {
-    has_listened = listener.serve(
-      address.host,
-      address.port,
-      session.options,
-      port => Console.line("listening on {address.line_with_port(port)}"),
-      connection => session.handle_connection(edit connection, tokens),
-      session.on_end,
-      background: () => owner.run(station),
-    )
-    if not has_listened { tasks.quit(1) }
-  }
+  has_listened = listener.serve(
+    address.host,
+    address.port,
+    session.options,
+    port => Console.line("listening on {address.line_with_port(port)}"),
+    connection => session.handle_connection(edit connection, tokens),
+    session.on_end,
+    background: () => owner.run(station),
+  )
+  if not has_listened { tasks.quit(1) }
+}
+
+// The exit code is 2 for a bad option, and 1 for any other failure.
+fn main() {
+  with Requests = mailbox.new(), Roster = roster.new() { run() }
 }

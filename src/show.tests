@@ -1,0 +1,134 @@
+// Simulated shows. Packs and a console act at once on the real server, in many orders, and the
+// talker limit and the queue order are checked at every step.
+import sim
+import tasks
+import server/mailbox
+import server/scenarios { close, wait, write_bytes }
+import ./channel { Notice, Standing }
+import ./main
+import ./name { Name }
+import ./owner { Requests }
+import ./roster { Packs, Roster, SignIn }
+
+const token = "5f0c1d7e9a4b2c68d3e1f70a9b8c4d52"
+const limits: List<(Text, Int)> = [("stage", 2), ("cams", 1)]
+const packs: List<Text> = ["ann", "bo", "cy", "di", "ed"]
+
+// A pack that's pressing talk, and what it was last told.
+data Press { pack: Name, channel: Name, standing: Standing }
+
+// The real roster, and a record of what passes through it. A press is added when the station first
+// answers it, so they're in the order that they arrived.
+shared type Witness { real: Packs = roster.new(), presses: List<Press> = [], press_count: Int = 0 }
+
+Witness is Roster {
+  fn sign_in(edit self, pack: Name) -> SignIn { @real.sign_in(pack) }
+
+  fn sign_out(edit self, pack: Name) {
+    expect not @presses.any(press => press.pack == pack)
+    @real.sign_out(pack)
+  }
+
+  fn has_output(self, pack: Name) -> Bool { @real.has_output(pack) }
+
+  fn take_output(edit self, pack: Name) -> Text? { @real.take_output(pack) }
+
+  fn post(edit self, notices: [Notice]) -> List<Name> {
+    for notice in notices { @record(notice) }
+    @real.post(notices)
+  }
+}
+
+fn Witness.record(edit self, notice: Notice) {
+  found = @presses.find_where(press => press.pack == notice.to and press.channel == notice.channel)
+  match (notice.event, found) {
+    (:light(_), _) => {}
+    (:cut | :standing(:off), _) => _ = @presses.remove(found else panic("it wasn't pressing"))
+    (:standing(standing), some(index)) => @presses[index].standing = standing
+    (:standing(standing), none) => {
+      @presses.push(Press { pack: notice.to, channel: notice.channel, standing })
+      @press_count += 1
+    }
+  }
+}
+
+with scenarios, Requests = mailbox.new(), Roster = Witness {}
+
+fn standings(channel: Str) -> List<Standing> {
+  Roster.presses.filter(press => press.channel == channel).map(press => press.standing)
+}
+
+fn is_within_limits() -> Bool {
+  limits.all(((channel, limit)) => standings(channel).count(it => it == :talking) <= limit)
+}
+
+// The earliest presses have the floor, and the others know their places in the order they came.
+fn is_in_press_order() -> Bool {
+  for (channel, limit) in limits {
+    for index, standing in standings(channel) {
+      expected: Standing = if index < limit { :talking } else { :waiting(index + 1 - limit) }
+      if standing != expected { return false }
+    }
+  }
+
+  true
+}
+
+fn send(connection: Str, text: Str) { _ = write_bytes(connection, text, 200ms) }
+
+fn arrive(pack: Str) {
+  send(pack, "pack {pack}\njoin stage\njoin cams\ntalk stage\n")
+}
+
+fn play_pack(pack: Str) {
+  arrive(pack)
+  for _ in 0..4 {
+    match Sim.below(6) {
+      0 => send(pack, "talk cams\n")
+      1 => send(pack, "release\ntalk stage\n")
+      2 => send(pack, "talk stage\ntalk cams\nrelease\n")
+      3 => send(pack, "leave stage\ntalk stage\njoin stage\n")
+      4 => send(pack, "flash stage\ntalk stage\n")
+      else => {
+        close(pack)
+        wait(100ms)
+        arrive(pack)
+      }
+    }
+  }
+
+  // A pack whose battery dies closes nothing.
+  if Sim.below(2) == 0 { close(pack) }
+}
+
+fn play_director() {
+  send("console", "console {token}\n")
+  for _ in 0..4 {
+    send("console", ["cut stage\n", "cut cams\n", "list\n"][Sim.below(3)])
+  }
+}
+
+fn run_station() -> u8 {
+  main.run() catch _ { return 1 }
+  0
+}
+
+test "a busy show keeps to the talker limits and the queue order" {
+  channels = limits.map(((channel, limit)) => "{channel}:{limit}")
+  settings = ["CONSOLE_TOKENS=dee:{token}", "--listen", "127.0.0.1:8090", channels[0], channels[1]]
+  scenarios.run(run_station, settings: settings, () => {
+    always(
+      () => is_within_limits() and is_in_press_order(),
+      () => {
+        simulate(only: [], () => {
+          _ = tasks.all(() => tasks.map(packs, pack => play_pack(pack)), play_director)
+        })
+
+        wait(11s)
+      },
+    )
+
+    expect Roster.press_count >= packs.size
+    expect Roster.presses.is_empty()
+  })
+}
