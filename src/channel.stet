@@ -39,10 +39,38 @@ pub type Channel {
   // Each pack's latest light, oldest first, so that one that keeps flashing can't hide the others.
   pub readonly latest_lights: List<Light> = [],
 }
+  // Only members talk or wait, and none has two places.
+  claim every pack in @line { @members.has(pack) }
+  claim every i in 0..@line.size {
+    every j in 0..i { @line[j] != @line[i] }
+  }
+
+spec fn Channel.stands(self, pack: Name, standing: Standing) -> Bool {
+  match standing {
+    :off => not @line.has(pack)
+    :talking => any i in 0..@line.size { i < @limit and @line[i] == pack }
+    :waiting(place) => place >= 1 and @line.get(@limit + place - 1) == pack
+  }
+}
+
+// Whether a pack that believes this notice is right about the channel, and is entitled to it.
+pub spec fn Channel.bears_out(self, notice: Notice) -> Bool {
+  notice.channel == @name and match notice.event {
+    :standing(standing) => @stands(notice.to, standing)
+    :cut => @stands(notice.to, :off)
+    :light(light) => @members.has(notice.to) and light.number == @light_count
+  }
+}
 
 pub fn Channel.new(name: Name, limit: Limit) -> Channel { Channel { name, limit } }
 
-pub fn Channel.talkers(self) -> [Name] { @line[..min(@limit, @line.size)] }
+pub fn Channel.talkers(self) -> [Name] {
+  claim result.size <= @limit
+  claim result + @waiting() == @line
+  claim result.size == @limit or @waiting().is_empty()  // Nobody waits while a floor is free.
+
+  @line[..min(@limit, @line.size)]
+}
 
 pub fn Channel.waiting(self) -> [Name] { @line[min(@limit, @line.size)..] }
 
@@ -56,9 +84,17 @@ pub fn Channel.listing(self) -> Listing {
   }
 }
 
-pub fn Channel.join(edit self, pack: Name) { @members.add(pack) }
+pub fn Channel.join(edit self, pack: Name) {
+  claim @members.has(pack) and @line == old @line
+
+  @members.add(pack)
+}
 
 pub fn Channel.leave(edit self, pack: Name) -> List<Notice> {
+  claim not @members.has(pack)
+  claim @line == (old @line).filter(other => other != pack)
+  claim every notice in result { @bears_out(notice) }
+
   notices = @release(pack)
   @members.swap_remove(pack)
   notices
@@ -66,6 +102,12 @@ pub fn Channel.leave(edit self, pack: Name) -> List<Notice> {
 
 // A pack that presses again keeps its place, and is told it again.
 pub fn Channel.press(edit self, pack: Name) -> List<Notice> fails NotMember {
+  claim succeeds == @members.has(pack)
+  claim @line == if fails or (old @line).has(pack) { old @line } else { old @line + [pack] }
+  claim if succeeds {
+    result.size == 1 and result[0].to == pack and @bears_out(result[0])
+  }
+
   if not @members.has(pack) { fail NotMember {} }
   if @line.find(pack) is some(position) { return [@standing_notice(position)] }
   @line.push(pack)
@@ -73,6 +115,9 @@ pub fn Channel.press(edit self, pack: Name) -> List<Notice> fails NotMember {
 }
 
 pub fn Channel.release(edit self, pack: Name) -> List<Notice> {
+  claim @line == (old @line).filter(other => other != pack)
+  claim every notice in result { @bears_out(notice) }
+
   position = @line.find(pack) else return []
   _ = @line.remove(position)
 
@@ -84,6 +129,9 @@ pub fn Channel.release(edit self, pack: Name) -> List<Notice> {
 
 // Forces the talkers off. They stay members, and one that presses again goes to the back.
 pub fn Channel.cut(edit self) -> List<Notice> {
+  claim @line == (old self).waiting()
+  claim every notice in result { @bears_out(notice) }
+
   var notices = @talkers().map(talker => @notice(talker, :cut))
   @line.remove_range(0, min(@limit, @line.size))
   for moved in 0..@line.size { notices.push(@standing_notice(moved)) }
@@ -92,6 +140,16 @@ pub fn Channel.cut(edit self) -> List<Notice> {
 
 // The pack that flashed sees its own light too, so it knows where that came among the others.
 pub fn Channel.flash(edit self, pack: Name, now: Moment) -> List<Notice> fails NotMember {
+  claim succeeds == @members.has(pack)
+  claim @line == old @line
+  claim @light_count == old @light_count + if succeeds { 1 } else { 0 }
+  claim if succeeds { result.map(notice => notice.to) == @members.keys() }
+  claim if succeeds {
+    every notice in result {
+      notice.event is :light(light) and light.from == pack and @bears_out(notice)
+    }
+  }
+
   if not @members.has(pack) { fail NotMember {} }
   @light_count += 1
   light = Light { number: @light_count, from: pack, at: now }

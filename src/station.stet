@@ -20,6 +20,14 @@ pub data Outcome { reply: Reply = :ok, notices: List<Notice> = [] }
 pub data Station { channels: List<Channel> }
 
 pub fn Station.handle(edit self, request: Request, now: Moment) -> Outcome {
+  claim if request is :pack(pack, :release | :disconnect) {
+    every channel in @channels { not channel.line.has(pack) }
+  }
+
+  claim if request is :pack(pack, :disconnect) {
+    every channel in @channels { not channel.members.has(pack) }
+  }
+
   @carry_out(request, now) catch e {
     match e {
       Refusal(refusal) => Outcome { reply: :refused(refusal) }
