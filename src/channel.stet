@@ -44,6 +44,25 @@ pub type Channel {
   claim every i in 0..@line.size {
     every j in 0..i { @line[j] != @line[i] }
   }
+  claim every method { @limit == old @limit and nobody_overtakes(old @line, @line) }
+
+// Whoever is ahead of a pack that was already in line was ahead of it before.
+spec fn nobody_overtakes(before: [Name], after: [Name]) -> Bool {
+  every i in 0..after.size {
+    if before.find(after[i]) is some(was) {
+      every j in 0..i { before[..was].has(after[j]) }
+    }
+  }
+}
+
+// Whether every pack that has got the floor, moved up the queue or left the line is sent a notice.
+spec fn tells_of_changes(before: Channel, after: Channel, notices: [Notice]) -> Bool {
+  every i in 0..before.line.size {
+    pack = before.line[i]
+    is_unchanged = after.line.get(i) == pack or (i < before.limit and after.stands(pack, :talking))
+    is_unchanged or notices.any(notice => notice.to == pack and notice.event is not :light(_))
+  }
+}
 
 spec fn Channel.stands(self, pack: Name, standing: Standing) -> Bool {
   match standing {
@@ -75,6 +94,8 @@ pub fn Channel.talkers(self) -> [Name] {
 pub fn Channel.waiting(self) -> [Name] { @line[min(@limit, @line.size)..] }
 
 pub fn Channel.listing(self) -> Listing {
+  claim result.talkers.size <= @limit and result.talkers + result.waiting == @line
+
   Listing {
     name: @name,
     limit: @limit,
@@ -94,6 +115,7 @@ pub fn Channel.leave(edit self, pack: Name) -> List<Notice> {
   claim not @members.has(pack)
   claim @line == (old @line).filter(other => other != pack)
   claim every notice in result { @bears_out(notice) }
+  claim tells_of_changes(old self, self, result)
 
   notices = @release(pack)
   @members.swap_remove(pack)
@@ -117,6 +139,7 @@ pub fn Channel.press(edit self, pack: Name) -> List<Notice> fails NotMember {
 pub fn Channel.release(edit self, pack: Name) -> List<Notice> {
   claim @line == (old @line).filter(other => other != pack)
   claim every notice in result { @bears_out(notice) }
+  claim tells_of_changes(old self, self, result)
 
   position = @line.find(pack) else return []
   _ = @line.remove(position)
@@ -131,6 +154,7 @@ pub fn Channel.release(edit self, pack: Name) -> List<Notice> {
 pub fn Channel.cut(edit self) -> List<Notice> {
   claim @line == (old self).waiting()
   claim every notice in result { @bears_out(notice) }
+  claim tells_of_changes(old self, self, result)
 
   var notices = @talkers().map(talker => @notice(talker, :cut))
   @line.remove_range(0, min(@limit, @line.size))
@@ -161,6 +185,8 @@ pub fn Channel.flash(edit self, pack: Name, now: Moment) -> List<Notice> fails N
 
 // Tells the pack at this position in the line where it stands.
 fn Channel.standing_notice(self, position: Size) -> Notice {
+  require position < @line.size
+
   standing: Standing = if position < @limit { :talking } else { :waiting(position - @limit + 1) }
   @notice(@line[position], :standing(standing))
 }

@@ -2,6 +2,9 @@
 //
 // A base station for party-line beltpacks. README.md describes its protocol.
 
+// A panic in the owner or the roster would end the whole show.
+must only panic explicitly
+
 import cli
 import net
 import tasks

@@ -51,9 +51,13 @@ pub fn Packs.post(edit self, notices: [Notice]) -> List<Name> {
   overflowed
 }
 
-pub fn Packs.has_output(self, pack: Name) -> Bool { @outboxes[pack] != :lines("") }
+pub fn Packs.has_output(self, pack: Name) -> Bool {
+  outbox = @outboxes.get(pack) else panic("the pack isn't signed in")
+  outbox != :lines("")
+}
 
 // Returns none if the pack's outbox has overflowed.
 pub fn Packs.take_output(edit self, pack: Name) -> Text? {
-  if edit @outboxes[pack] is :lines(text) { replace(edit text, "") } else { none }
+  edit outbox = @outboxes.get(pack) else panic("the pack isn't signed in")
+  if edit outbox is :lines(text) { replace(edit text, "") } else { none }
 }

@@ -28,6 +28,12 @@ pub const options: listener.Options = listener.Options {
 }
 
 pub fn handle_connection(edit connection: Connection, tokens: config.Tokens) fails EndReason {
+  // Nothing is listed or cut for a connection that hasn't given a valid token.
+  claim never uses owner.ask except [ask_owner, disconnect]
+  claim before ask_owner(request) {
+    if request is :console(_) { auth_throttle.verify_token_text returned :valid(_) }
+  }
+
   connection.mark_idle()
   match protocol.parse_greeting(connection.read_line(max_line_size)) {
     some(:pack(name)) => serve_pack(edit connection, name)

@@ -20,6 +20,10 @@ pub data Outcome { reply: Reply = :ok, notices: List<Notice> = [] }
 pub data Station { channels: List<Channel> }
 
 pub fn Station.handle(edit self, request: Request, now: Moment) -> Outcome {
+  claim every notice in result.notices {
+    any channel in @channels { channel.bears_out(notice) }
+  }
+
   claim if request is :pack(pack, :release | :disconnect) {
     every channel in @channels { not channel.line.has(pack) }
   }
