@@ -124,7 +124,7 @@ test "a pack that releases or goes away leaves every queue and floor" {
       else => close("cy")
     }
 
-    expect receive("di") == "waiting stage 1\ntalking cams\n"
+    expect receive("di") == "talking cams\nwaiting stage 1\n"
   })
 }
 

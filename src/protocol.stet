@@ -1,5 +1,5 @@
 // The lines that clients and the station send each other. README.md describes them.
-import ./channel { Listing, Notice }
+import ./channel { Event, Listing }
 import ./name { Name }
 import ./station { Action, Order, Reply }
 
@@ -71,13 +71,13 @@ fn format_listing(listing: Listing) -> Text {
   text
 }
 
-pub fn format_notice(notice: Notice) -> Text {
-  match notice.event {
-    :standing(:talking) => "talking {notice.channel}\n"
-    :standing(:waiting(place)) => "waiting {notice.channel} {place}\n"
-    :standing(:off) => "off {notice.channel}\n"
-    :cut => "cut {notice.channel}\n"
-    :light(light) => "light {notice.channel} {light.number} {light.from}\n"
+pub fn format_event(channel: Name, event: Event) -> Text {
+  match event {
+    :standing(:talking) => "talking {channel}\n"
+    :standing(:waiting(place)) => "waiting {channel} {place}\n"
+    :standing(:off) => "off {channel}\n"
+    :cut => "cut {channel}\n"
+    :light(light) => "light {channel} {light.number} {light.from}\n"
   }
 }
 

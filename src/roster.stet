@@ -4,16 +4,12 @@
 import tasks
 import ./channel { Notice }
 import ./name { Name }
-import ./protocol
+import ./outbox { Outbox }
 
 const max_packs = 1000  // The listener has room for more, so a console can still connect.
-const max_outbox_size = 256 << 10
 const notice_added = tasks.Notify.new()
 
 pub shared port Roster = Packs { sign_in, sign_out, post, has_output, take_output }
-
-// A pack that has missed a notice gets no later ones, so it never sees a gap.
-type Outbox = lines(Text) | overflowed
 
 pub type SignIn = accepted | name_taken | full
 
@@ -27,7 +23,7 @@ pub fn output_added(pack: Name) -> tasks.Notify { notice_added.derive_from_text(
 pub fn Packs.sign_in(edit self, pack: Name) -> SignIn {
   if @outboxes.has(pack) { return :name_taken }
   if @outboxes.size >= max_packs { return :full }
-  @outboxes[pack] = :lines("")
+  @outboxes[pack] = Outbox()
   :accepted
 }
 
@@ -38,14 +34,10 @@ pub fn Packs.post(edit self, notices: [Notice]) -> List<Name> {
   var overflowed = List<Name>()
   for notice in notices {
     edit outbox = @outboxes.get(notice.to) else panic("a pack signed out but is still on a channel")
-    if edit outbox is :lines(text) {
-      if text.is_empty() { output_added(notice.to).wake_all() }
-      text.add(protocol.format_notice(notice))
-      if text.size > max_outbox_size {
-        outbox = :overflowed
-        overflowed.push(notice.to)
-      }
-    }
+    if outbox.has_overflowed { continue }
+    if not outbox.has_news() { output_added(notice.to).wake_all() }
+    outbox.add(notice)
+    if outbox.has_overflowed { overflowed.push(notice.to) }
   }
 
   overflowed
@@ -53,11 +45,11 @@ pub fn Packs.post(edit self, notices: [Notice]) -> List<Name> {
 
 pub fn Packs.has_output(self, pack: Name) -> Bool {
   outbox = @outboxes.get(pack) else panic("the pack isn't signed in")
-  outbox != :lines("")
+  outbox.has_news()
 }
 
 // Returns none if the pack's outbox has overflowed.
 pub fn Packs.take_output(edit self, pack: Name) -> Text? {
   edit outbox = @outboxes.get(pack) else panic("the pack isn't signed in")
-  if edit outbox is :lines(text) { replace(edit text, "") } else { none }
+  outbox.take_text()
 }

@@ -114,7 +114,9 @@ test "the station agrees with a plain model" (
 
     expect outcome.reply == expected
     for pack in Pack.all {
-      sent = outcome.notices.filter(notice => notice.to == pack.name).map(protocol.format_notice)
+      sent = outcome.notices
+        .filter(notice => notice.to == pack.name)
+        .map(notice => protocol.format_event(notice.channel, notice.event))
       expect sent.join("")
         == news(was[0], step, models[0], pack) + news(was[1], step, models[1], pack)
     }
