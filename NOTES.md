@@ -13,3 +13,19 @@
 5. A pack that isn't a member of a channel never talks on it or sees its lights.
 6. Only the director's console can list the channels or force talkers off.
 7. A pack that's dead, slow or misbehaving doesn't hold up the others.
+
+## Other rules
+- A name belongs to one connection. A pack that reconnects gets `name_taken` until its old connection has closed or timed out, and then starts with no channels.
+- Names are case-sensitive.
+- Joining twice, or leaving or releasing with nothing to give up, is `ok`. Pressing talk again keeps the pack's place, and tells it again.
+- A pack that's forced off stays a member, and goes to the back if it presses again. Each cut is logged with the console's name.
+- A pack that joins isn't sent earlier lights.
+- A pack that moves up several places before it can be told is sent only the latest.
+- The console sees the latest light of each of the last 100 packs to flash on a channel, even those that have gone.
+- A connection may flash 20 times a second, in bursts of up to 100. More get `too_fast`, and nobody sees them.
+- A pack is dropped as `too_slow` once 256 KB of notices are waiting for it, so it never sees a gap in the lights.
+- A client is dropped, with no `bye`, if a write to it is stuck for 5 seconds. Its commands, even a release, aren't read during that write.
+- A console may be silent for 10 minutes. A new connection has 10 seconds to send its first line.
+- There's room for 1,000 packs, and consoles don't count toward that.
+- A line may have 256 bytes, and end in LF or CR LF. A longer or blank one is a `bad_command`.
+- CONSOLE_TOKENS is required, and may hold several NAME:TOKEN pairs, with commas between them.
