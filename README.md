@@ -67,7 +67,7 @@ These are about the channels as the station holds them, and the notices that it 
 - A channel never has more talkers than its limit, and nobody waits while a floor is free.
 - A new press goes to the back, and nobody ever overtakes a pack that's talking or waiting. A cut removes just the talkers.
 - A release or a disconnect takes the pack off every floor and queue, and a channel's release removes nobody else.
-- Only members talk, wait or flash, and a member's press or flash is never refused by the channel.
+- A pack is a member from when it joins until it leaves or disconnects. Only members talk, wait or flash, and a member's press or flash is never refused by the channel.
 - A flash makes one notice for each member and for nobody else, with the channel's next number.
 - Every notice of a floor or a place is true when it's made, and a channel makes one for each pack whose standing changes.
 - A connection can't list or cut until its token has been accepted.

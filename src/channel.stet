@@ -44,6 +44,7 @@ pub type Channel {
   claim every i in 0..@line.size {
     every j in 0..i { @line[j] != @line[i] }
   }
+  claim every method except [join, leave] { @members == old @members }
   claim every method { @limit == old @limit and nobody_overtakes(old @line, @line) }
 
 // Whoever is ahead of a pack that was already in line was ahead of it before.
@@ -106,13 +107,20 @@ pub fn Channel.listing(self) -> Listing {
 }
 
 pub fn Channel.join(edit self, pack: Name) {
-  claim @members.has(pack) and @line == old @line
+  claim every other: Name {
+    @members.has(other) == (other == pack or (old @members).has(other))
+  }
+
+  claim @line == old @line
 
   @members.add(pack)
 }
 
 pub fn Channel.leave(edit self, pack: Name) -> List<Notice> {
-  claim not @members.has(pack)
+  claim every other: Name {
+    @members.has(other) == (other != pack and (old @members).has(other))
+  }
+
   claim @line == (old @line).filter(other => other != pack)
   claim every notice in result { @bears_out(notice) }
   claim tells_of_changes(old self, self, result)

@@ -20,6 +20,7 @@ pub data Outcome { reply: Reply = :ok, notices: List<Notice> = [] }
 pub data Station { channels: List<Channel> }
 
 pub fn Station.handle(edit self, request: Request, now: Moment) -> Outcome {
+  // No pack is told of a floor or a place that it doesn't have, or of another channel's light.
   claim every notice in result.notices {
     any channel in @channels { channel.bears_out(notice) }
   }
