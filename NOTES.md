@@ -25,7 +25,7 @@
 - A connection may flash 20 times a second, in bursts of up to 100. More get `too_fast`, and nobody sees them.
 - A pack is dropped as `too_slow` once 256 KB of notices are waiting for it, so it never sees a gap in the lights.
 - A client is dropped, with no `bye`, if a write to it is stuck for 5 seconds. Its commands, even a release, aren't read during that write.
-- A console may be silent for 10 minutes. A new connection has 10 seconds to send its first line.
+- A console has 10 minutes to send each line, and a new connection has 10 seconds to send its first. As for a pack, part of a line buys no time.
 - There's room for 1,000 packs, and consoles don't count toward that.
 - A line may have 256 bytes, and end in LF or CR LF. A longer or blank one is a `bad_command`.
 - CONSOLE_TOKENS is required, and may hold several NAME:TOKEN pairs, with commas between them.

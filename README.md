@@ -27,7 +27,7 @@ Both sides send lines of words. Each command gets `ok`, `error REASON` or `bye R
     < ok
 
 ### A pack
-Its first line is `pack NAME`. The names of packs and channels have 1 to 32 ASCII letters, digits, `-` or `_`. **A pack has to send a line at least every 10 seconds,** or it's taken for dead.
+Its first line is `pack NAME`. The names of packs and channels have 1 to 32 ASCII letters, digits, `-` or `_`. **A pack has to send a whole line at least every 10 seconds,** or it's taken for dead.
 
 | Command | What it does |
 |-|-|

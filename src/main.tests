@@ -284,6 +284,53 @@ test "a silent pack loses the floor after ten seconds, whatever it's being sent"
   })
 }
 
+test "a pack that never ends its line loses the floor ten seconds after its last one" {
+  with_station(() => {
+    connect("ann", ["cams"])
+    connect("bo", ["cams"])
+    expect send("ann", "talk cams\n") == "talking cams\nok\n"
+    last_line_at = checkpoint().at
+    expect send("bo", "talk cams\n") == "waiting cams 1\nok\n"
+    wait(each(0s, 8s))  // The ten seconds don't start again at the line's first byte.
+
+    // Nor do they when it's sent something.
+    command = each("ping\n", "flash cams\n")
+    var heard = ""
+    while not send("bo", command).contains("talking cams\n") {
+      expect checkpoint().at - last_line_at < 10_500
+      heard.add(send("ann", if checkpoint().at - last_line_at < 9_700 { " " } else { "" }))
+    }
+
+    expect checkpoint().at - last_line_at >= 9_800
+    expect heard.ends_with("bye silent\n") or receive("ann").ends_with("bye silent\n")
+    connect("ann", [])
+  })
+}
+
+test "a new connection or a console that never ends its line is dropped on time" {
+  with_station(() => {
+    (greeting, limit) = each(("", 10s), ("console {token}\n", 10m))
+    started_at = checkpoint().at
+    _ = send("client", greeting)
+    for _ in 0..10 {
+      expect write_bytes("client", " ", limit / 11).bytes().is_empty()
+    }
+
+    expect write_bytes("client", " ", limit).bytes() == "bye silent\n".bytes
+    expect 0 <= checkpoint().at - started_at - limit.ms() < 500
+  })
+}
+
+test "a line may arrive in pieces, if it ends in time" {
+  with_station(() => {
+    connect("ann", ["cams"])
+    for _ in 0..3 {
+      for piece in ["ta", "lk ", "cams"] { expect write_bytes("ann", piece, 3s).bytes().is_empty() }
+      expect send("ann", "\n") == "talking cams\nok\n"
+    }
+  })
+}
+
 test "a pack that pings keeps the floor, and a console may be quiet for longer" {
   with_station(() => {
     connect_console()

@@ -12,9 +12,10 @@ import ./roster { Roster }
 import ./station { Reply, Request }
 
 // A pack with a dead battery or out of range closes nothing, so only its silence shows that it's
-// gone.
+// gone. Only a whole line counts, or one that dribbled bytes could keep a floor for good.
 const pack_idle_timeout = 10s
 const console_idle_timeout = 10m
+const last_look = 100ms  // to read a line that arrived in time, while the station was busy
 
 // Every member is sent each flash, so without a limit, one stuck button could overflow their
 // outboxes.
@@ -35,7 +36,7 @@ pub fn handle_connection(edit connection: Connection, tokens: config.Tokens) fai
   }
 
   connection.mark_idle()
-  match protocol.parse_greeting(connection.read_line(max_line_size)) {
+  match protocol.parse_greeting(read_line(edit connection, pack_idle_timeout)) {
     some(:pack(name)) => serve_pack(edit connection, name)
     some(:console(token)) => {
       match auth_throttle.verify_token_text(connection.socket, token, tokens) {
@@ -68,23 +69,37 @@ fn serve_pack(edit connection: Connection, name: Name) fails EndReason {
   pack = SignedInPack { name }
   var flashes = rate_limit.Bucket.full(flash_rate, Clock.monotonic())
   var reply = protocol.format_reply(:ok)
+  var line_due = Clock.monotonic() + pack_idle_timeout
   loop {
     // The notices that a command caused go out before its reply.
     notices = Roster.take_output(pack.name) else return say_goodbye(edit connection, :too_slow)
     connection.send(notices + replace(edit reply, ""))
 
     connection.mark_idle()
-    line = connection.read_line_or(
-      max_line_size,
-      roster.output_added(name),
-      () => Roster.has_output(name),
-    ) else continue
+    line = read_pack_line(edit connection, name, line_due) else continue
+    line_due = Clock.monotonic() + pack_idle_timeout
 
     // The client may be speaking some other protocol, so nothing after a bad line is run.
     command =
       protocol.parse_pack_command(line) else return say_goodbye(edit connection, :bad_command)
     reply = protocol.format_reply(run_pack_command(name, command, edit flashes))
   }
+}
+
+// Returns none if the pack has something to be sent first. Fails with `:idle` once a line is
+// overdue.
+fn read_pack_line(edit connection: Connection, pack: Name, due: MonotonicTime) -> List<u8>?
+    fails EndReason {
+  time_left = due - Clock.monotonic()
+  if time_left < last_look { return read_line(edit connection, last_look) }
+  tasks.limit_waits(time_left, () => {
+    connection.read_line_or(max_line_size, roster.output_added(pack), () => Roster.has_output(pack))
+  })
+}
+
+// The listener's own timeouts start again at each byte, so this limits the whole line.
+fn read_line(edit connection: Connection, timeout: Duration) -> List<u8> fails EndReason {
+  tasks.limit_waits(timeout, () => connection.read_line(max_line_size))
 }
 
 fn run_pack_command(pack: Name, command: PackCommand, edit flashes: rate_limit.Bucket) -> Reply
@@ -102,7 +117,7 @@ fn serve_console(edit connection: Connection, director: Str) fails EndReason {
   connection.send(protocol.format_reply(:ok))
   loop {
     connection.mark_idle()
-    command = protocol.parse_console_command(connection.read_line(max_line_size))
+    command = protocol.parse_console_command(read_line(edit connection, console_idle_timeout))
       else return say_goodbye(edit connection, :bad_command)
     reply: Reply = match command {
       :ping => :ok

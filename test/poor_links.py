@@ -1,0 +1,85 @@
+#!/usr/bin/env python3
+"""Packs that read late or slowly, on real sockets. A scene's clients read all or nothing."""
+import contextlib
+import os
+import socket
+import subprocess
+import time
+
+PORT = int(os.environ["PORT"])
+TOKEN = os.urandom(16).hex()
+
+
+class Client:
+    def __init__(self, *commands, has_poor_link=False):
+        self.socket = socket.socket()
+        self.socket.settimeout(30)
+        if has_poor_link:  # Small buffers, so that a write to it soon has to wait.
+            self.socket.setsockopt(socket.SOL_SOCKET, socket.SO_RCVBUF, 2048)
+            self.socket.setsockopt(socket.IPPROTO_TCP, socket.TCP_MAXSEG, 536)
+        self.socket.connect(("127.0.0.1", PORT))
+        self.reader = self.socket.makefile()
+        self.run(*commands)
+
+    def send(self, *commands):
+        self.socket.sendall("".join(f"{command}\n" for command in commands).encode())
+
+    def read_to_ok(self):
+        lines = []
+        while (line := self.reader.readline().strip()) != "ok":
+            assert line and not line.startswith(("error", "bye")), f"the station said {line!r}"
+            lines.append(line)
+        return lines
+
+    def run(self, *commands):
+        self.send(*commands)
+        return [line for _ in commands for line in self.read_to_ok()]
+
+    def close(self):
+        self.reader.close()
+        self.socket.close()
+
+
+def flash(channel, hundreds):
+    """Flashes lights of about 50 bytes each, from packs that then go away."""
+    for _ in range(hundreds):
+        pack = Client(f"pack {os.urandom(16).hex()}", f"join {channel}")
+        pack.run(*[f"flash {channel}"] * 100)
+        pack.close()
+
+
+def sleep_until(moment):
+    time.sleep(max(moment - time.monotonic(), 0))
+
+
+def late_reader():
+    """A ping that's sent in time counts, even if a stuck write means that it's read late."""
+    pack = Client("pack ann", "join cams", "talk cams", has_poor_link=True)
+    last_line_at = time.monotonic()
+    sleep_until(last_line_at + 7)
+    flash("cams", 40)
+    sleep_until(last_line_at + 9)
+    pack.send("ping")
+    sleep_until(last_line_at + 10.5)
+    lines = pack.read_to_ok() + pack.run("talk cams")
+    assert [int(line.split()[2]) for line in lines[:-1]] == list(range(1, 4001))
+    assert lines[-1] == "talking cams"
+
+
+@contextlib.contextmanager
+def station(*channels):
+    process = subprocess.Popen(
+        [os.environ["PROGRAM"], "--listen", f"127.0.0.1:{PORT}", *channels],
+        env={**os.environ, "CONSOLE_TOKENS": f"director:{TOKEN}"},
+        stdout=subprocess.PIPE,
+    )
+    try:
+        assert process.stdout.readline().startswith(b"listening on")
+        yield
+    finally:
+        process.kill()
+        process.wait()
+
+
+with station("cams:1"):
+    late_reader()
