@@ -24,7 +24,7 @@
 - The console sees the latest light of each of the last 100 packs to flash on a channel, even those that have gone.
 - A connection may flash 20 times a second, in bursts of up to 100. More get `too_fast`, and nobody sees them.
 - A pack is dropped as `too_slow` once 256 KB of notices are waiting for it, so it never sees a gap in the lights.
-- A client is dropped, with no `bye`, if a write to it is stuck for 5 seconds. Its commands, even a release, aren't read during that write.
+- A pack is dropped, with no `bye`, if one write to it takes 5 seconds, and a console if it reads nothing for that long. A pack's commands, even a release, aren't read during a write, so a silent pack may last 15 seconds in place of 10.
 - A console has 10 minutes to send each line, and a new connection has 10 seconds to send its first. As for a pack, part of a line buys no time.
 - There's room for 1,000 packs, and consoles don't count toward that.
 - A line may have 256 bytes, and end in LF or CR LF. A longer or blank one is a `bad_command`.

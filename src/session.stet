@@ -17,13 +17,16 @@ const pack_idle_timeout = 10s
 const console_idle_timeout = 10m
 const last_look = 100ms  // to read a line that arrived in time, while the station was busy
 
+// A pack's commands aren't read while it's being written to.
+const write_timeout = 5s
+
 // Every member is sent each flash, so without a limit, one stuck button could overflow their
 // outboxes.
 const flash_rate = rate_limit.BucketLimit { n: 20, per: 1s, burst: 100 }
 
 pub const options: listener.Options = listener.Options {
   idle_timeout: pack_idle_timeout,
-  write_timeout: 5s,  // A pack's commands aren't read while a write to it is stuck.
+  write_timeout,
   files_per_connection: 0,
   shutdown_timeout: 4s,
 }
@@ -73,7 +76,7 @@ fn serve_pack(edit connection: Connection, name: Name) fails EndReason {
   loop {
     // The notices that a command caused go out before its reply.
     notices = Roster.take_output(pack.name) else return say_goodbye(edit connection, :too_slow)
-    connection.send(notices + replace(edit reply, ""))
+    send(edit connection, notices + replace(edit reply, ""))
 
     connection.mark_idle()
     line = read_pack_line(edit connection, name, line_due) else continue
@@ -100,6 +103,11 @@ fn read_pack_line(edit connection: Connection, pack: Name, due: MonotonicTime) -
 // The listener's own timeouts start again at each byte, so this limits the whole line.
 fn read_line(edit connection: Connection, timeout: Duration) -> List<u8> fails EndReason {
   tasks.limit_waits(timeout, () => connection.read_line(max_line_size))
+}
+
+// This limits the whole write, or a pack that read it slowly enough could keep a floor meanwhile.
+fn send(edit connection: Connection, text: Str) fails EndReason {
+  tasks.limit_waits(write_timeout, () => connection.send(text))
 }
 
 fn run_pack_command(pack: Name, command: PackCommand, edit flashes: rate_limit.Bucket) -> Reply
@@ -135,7 +143,7 @@ fn serve_console(edit connection: Connection, director: Str) fails EndReason {
 fn ask_owner(request: Request) -> Reply fails EndReason { owner.ask(request) else fail :draining }
 
 fn say_goodbye(edit connection: Connection, goodbye: Goodbye) fails EndReason {
-  connection.send(protocol.format_goodbye(goodbye))
+  send(edit connection, protocol.format_goodbye(goodbye))
 }
 
 // The listener calls this whenever a connection ends, unless handle_connection returned normally.

@@ -66,6 +66,19 @@ def late_reader():
     assert lines[-1] == "talking cams"
 
 
+def trickling_reader():
+    """A talker that sends nothing loses the floor, though a long write to it never quite stalls."""
+    pack = Client("pack bo", "join stage", "talk stage", has_poor_link=True)
+    last_line_at = time.monotonic()
+    flash("stage", 45)
+    console = Client(f"console {TOKEN}")
+    while "talking stage bo" in console.run("list"):
+        assert time.monotonic() - last_line_at < 17, "a silent pack kept the floor"
+        with contextlib.suppress(ConnectionResetError):
+            pack.socket.recv(1000)
+        time.sleep(0.4)
+
+
 @contextlib.contextmanager
 def station(*channels):
     process = subprocess.Popen(
@@ -81,5 +94,6 @@ def station(*channels):
         process.wait()
 
 
-with station("cams:1"):
+with station("cams:1", "stage:1"):
     late_reader()
+    trickling_reader()
