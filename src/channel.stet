@@ -45,10 +45,12 @@ pub type Channel {
     every j in 0..i { @line[j] != @line[i] }
   }
   claim every method except [join, leave] { @members == old @members }
+  claim every method except [flash] { @light_count == old @light_count }
+  claim every method { @name == old @name }
   claim every method { @limit == old @limit and nobody_overtakes(old @line, @line) }
 
 // Whoever is ahead of a pack that was already in line was ahead of it before.
-spec fn nobody_overtakes(before: [Name], after: [Name]) -> Bool {
+pub spec fn nobody_overtakes(before: [Name], after: [Name]) -> Bool {
   every i in 0..after.size {
     if before.find(after[i]) is some(was) {
       every j in 0..i { before[..was].has(after[j]) }
@@ -96,6 +98,8 @@ pub fn Channel.waiting(self) -> [Name] { @line[min(@limit, @line.size)..] }
 
 pub fn Channel.listing(self) -> Listing {
   claim result.talkers.size <= @limit and result.talkers + result.waiting == @line
+  claim result.talkers.size == @limit or result.waiting.is_empty()
+  claim result.name == @name and result.limit == @limit
 
   Listing {
     name: @name,

@@ -11,7 +11,7 @@ import tasks
 import server/config
 import server/listener
 import server/mailbox
-import ./channel { Channel, Limit }
+import ./channel { Limit }
 import ./name { Name }
 import ./owner { Requests }
 import ./roster { Roster }
@@ -26,25 +26,23 @@ data Options {
 
 Options is cli.Cli { channels as "NAME:LIMIT" }
 
-fn parse_channel(argument: Str) -> Channel? {
+fn parse_channel(argument: Str) -> (Name, Limit)? {
   (name, limit) = argument.cut(':')
-  Channel(try Name.of(name), try Limit.of(try (try limit).to_int()))
+  (try Name.of(name), try Limit.of(try (try limit).to_int()))
 }
 
 fn parse_station(arguments: [Text]) -> Station fails cli.Error {
   if arguments.is_empty() { fail cli.invalid("partyline", "name at least one channel") }
-  var channels = List<Channel>()
+  var station = Station()
   for argument in arguments {
-    channel = parse_channel(argument)
+    (name, limit) = parse_channel(argument)
       else fail cli.invalid("partyline", "{argument} isn't a name and a limit, such as stage:2")
-    if channels.any(other => other.name == channel.name) {
-      fail cli.invalid("partyline", "there are two channels named {channel.name}")
+    if not station.add_channel(name, limit) {
+      fail cli.invalid("partyline", "there are two channels named {name}")
     }
-
-    channels.push(channel)
   }
 
-  Station { channels }
+  station
 }
 
 // Runs the station until it's told to stop. The caller provides Requests and Roster.

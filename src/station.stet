@@ -1,6 +1,6 @@
 // The base station's channels, and what each request does to them. Nothing here waits or uses a
 // port.
-import ./channel { Channel, Listing, NotMember, Notice }
+import ./channel { Channel, Limit, Listing, NotMember, Notice, nobody_overtakes }
 import ./name { Name }
 
 // What a pack can ask for. A Text is the name of a channel, which may not exist.
@@ -17,9 +17,113 @@ pub type Reply = ok | listed(List<Listing>) | refused(Refusal)
 // The reply goes to whoever made the request.
 pub data Outcome { reply: Reply = :ok, notices: List<Notice> = [] }
 
-pub data Station { channels: List<Channel> }
+pub type Station { pub readonly channels: List<Channel> = [] }
+  // A name means one channel.
+  claim every i in 0..@channels.size {
+    every j in 0..i { @channels[j].name != @channels[i].name }
+  }
+
+// The name of the channel that a request is for, if it's for just one.
+spec fn named_channel(request: Request) -> Text? {
+  match request {
+    :pack(_, :join(name) | :leave(name) | :talk(name) | :flash(name)) => name
+    :console(:cut(name)) => name
+    :pack(_, :release | :disconnect) | :console(:list) => none
+  }
+}
+
+// Why a request has to be refused, if it does.
+spec fn refusal_of(channels: [Channel], request: Request) -> Refusal? {
+  name = named_channel(request) else return none
+  if every channel in channels { channel.name != name } { return :unknown_channel }
+  :pack(pack, :talk(_) | :flash(_)) = request else return none
+  is_member = any channel in channels { channel.name == name and channel.members.has(pack) }
+  if is_member { none } else { :not_member }
+}
+
+spec fn is_member_after(channel: Channel, request: Request, pack: Name) -> Bool {
+  match request {
+    :pack(from, :join(name)) if from == pack and name == channel.name => true
+    :pack(from, :leave(name)) if from == pack and name == channel.name => false
+    :pack(from, :disconnect) if from == pack => false
+    else => channel.members.has(pack)
+  }
+}
+
+spec fn line_after(channel: Channel, request: Request) -> [Name] {
+  line = channel.line
+  match request {
+    :pack(pack, :talk(name)) if name == channel.name => {
+      if channel.members.has(pack) and not line.has(pack) { line + [pack] } else { line }
+    }
+    :pack(pack, :leave(name)) if name == channel.name => line.filter(other => other != pack)
+    :pack(pack, :release | :disconnect) => line.filter(other => other != pack)
+    :console(:cut(name)) if name == channel.name => line[min(channel.limit, line.size)..]
+    else => line
+  }
+}
+
+spec fn makes_light(channel: Channel, request: Request) -> Bool {
+  request is :pack(pack, :flash(name)) and name == channel.name and channel.members.has(pack)
+}
+
+// Whether a request did just what it should to a channel, which may be nothing.
+pub spec fn is_applied(before: Channel, request: Request, after: Channel) -> Bool {
+  after.name == before.name
+    and after.limit == before.limit
+    and after.line == line_after(before, request)
+    and after.light_count == before.light_count + (if makes_light(before, request) { 1 } else { 0 })
+    and every pack: Name {
+      after.members.has(pack) == is_member_after(before, request, pack)
+    }
+}
+
+pub fn Station.new() -> Station { Station {} }
+
+// Returns false if there's a channel of that name already.
+pub fn Station.add_channel(edit self, name: Name, limit: Limit) -> Bool {
+  claim result == every channel in old @channels { channel.name != name }
+  claim if result {
+    identical(@channels, old @channels + [Channel(name, limit)])
+  } else {
+    identical(self, old self)
+  }
+
+  if @channels.any(channel => channel.name == name) { return false }
+  @channels.push(Channel(name, limit))
+  true
+}
 
 pub fn Station.handle(edit self, request: Request, now: Moment) -> Outcome {
+  claim @channels.size == old @channels.size
+  claim every i in 0..@channels.size { is_applied((old @channels)[i], request, @channels[i]) }
+
+  // A fair request is never refused, and one that's refused changes nothing.
+  claim match refusal_of(old @channels, request) {
+    some(refusal) => {
+      result.reply == :refused(refusal) and result.notices.is_empty() and identical(self, old self)
+    }
+    none => if request is :console(:list) {
+      result.reply is :listed(_)
+    } else {
+      result.reply is :ok
+    }
+  }
+
+  // Whatever a pack asks for, no other loses its membership, or its floor or place to a later one.
+  claim if request is :pack(pack, _) {
+    every i, before in old @channels {
+      nobody_overtakes(before.line, @channels[i].line)
+        and (every other in before.line { other == pack or @channels[i].line.has(other) })
+        and (every other in before.members { other == pack or @channels[i].members.has(other) })
+    }
+  }
+
+  // The console is shown each channel as it is.
+  claim if result.reply is :listed(listings) {
+    identical(self, old self) and listings == @channels.map(channel => channel.listing())
+  }
+
   // No pack is told of a floor or a place that it doesn't have, or of another channel's light.
   claim every notice in result.notices {
     any channel in @channels { channel.bears_out(notice) }
@@ -64,12 +168,25 @@ fn Station.act(edit self, pack: Name, action: Action, now: Moment) -> List<Notic
 }
 
 fn Station.release(edit self, pack: Name) -> List<Notice> {
+  claim @channels.size == old @channels.size
+  claim every i in 0..@channels.size {
+    is_applied((old @channels)[i], :pack(pack, :release), @channels[i])
+  }
+
   var notices = List<Notice>()
   for edit channel in @channels { notices.append(channel.release(pack)) }
   notices
 }
 
+// The owner calls this itself for a pack that's too slow.
 pub fn Station.disconnect(edit self, pack: Name) -> List<Notice> {
+  claim @channels.size == old @channels.size
+  claim every i in 0..@channels.size {
+    is_applied((old @channels)[i], :pack(pack, :disconnect), @channels[i])
+  }
+
+  claim every channel in @channels { not channel.members.has(pack) and not channel.line.has(pack) }
+
   var notices = List<Notice>()
   for edit channel in @channels { notices.append(channel.leave(pack)) }
   notices
