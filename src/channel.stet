@@ -59,15 +59,21 @@ pub spec fn nobody_overtakes(before: [Name], after: [Name]) -> Bool {
 }
 
 // Whether every pack that has got the floor, moved up the queue or left the line is sent a notice.
-spec fn tells_of_changes(before: Channel, after: Channel, notices: [Notice]) -> Bool {
+pub spec fn tells_of_changes(before: Channel, after: Channel, notices: [Notice]) -> Bool {
   every i in 0..before.line.size {
     pack = before.line[i]
     is_unchanged = after.line.get(i) == pack or (i < before.limit and after.stands(pack, :talking))
-    is_unchanged or notices.any(notice => notice.to == pack and notice.event is not :light(_))
+    is_unchanged or tells_standing(notices, pack, before.name)
   }
 }
 
-spec fn Channel.stands(self, pack: Name, standing: Standing) -> Bool {
+pub spec fn tells_standing(notices: [Notice], pack: Name, channel: Name) -> Bool {
+  any notice in notices {
+    notice.to == pack and notice.channel == channel and notice.event is not :light(_)
+  }
+}
+
+pub spec fn Channel.stands(self, pack: Name, standing: Standing) -> Bool {
   match standing {
     :off => not @line.has(pack)
     :talking => any i in 0..@line.size { i < @limit and @line[i] == pack }
@@ -127,6 +133,7 @@ pub fn Channel.leave(edit self, pack: Name) -> List<Notice> {
 
   claim @line == (old @line).filter(other => other != pack)
   claim every notice in result { @bears_out(notice) }
+  claim every notice in result { notice.event is :standing(_) and (old @line).has(notice.to) }
   claim tells_of_changes(old self, self, result)
 
   notices = @release(pack)
@@ -151,6 +158,7 @@ pub fn Channel.press(edit self, pack: Name) -> List<Notice> fails NotMember {
 pub fn Channel.release(edit self, pack: Name) -> List<Notice> {
   claim @line == (old @line).filter(other => other != pack)
   claim every notice in result { @bears_out(notice) }
+  claim every notice in result { notice.event is :standing(_) and (old @line).has(notice.to) }
   claim tells_of_changes(old self, self, result)
 
   position = @line.find(pack) else return []
@@ -166,6 +174,14 @@ pub fn Channel.release(edit self, pack: Name) -> List<Notice> {
 pub fn Channel.cut(edit self) -> List<Notice> {
   claim @line == (old self).waiting()
   claim every notice in result { @bears_out(notice) }
+  claim every notice in result {
+    if (old self).stands(notice.to, :talking) {
+      notice.event is :cut
+    } else {
+      notice.event is :standing(_) and (old @line).has(notice.to)
+    }
+  }
+
   claim tells_of_changes(old self, self, result)
 
   var notices = @talkers().map(talker => @notice(talker, :cut))

@@ -1,6 +1,8 @@
 // The base station's channels, and what each request does to them. Nothing here waits or uses a
 // port.
-import ./channel { Channel, Limit, Listing, NotMember, Notice, nobody_overtakes }
+import ./channel {
+  Channel, Limit, Listing, NotMember, Notice, nobody_overtakes, tells_of_changes, tells_standing,
+}
 import ./name { Name }
 
 // What a pack can ask for. A Text is the name of a channel, which may not exist.
@@ -78,6 +80,16 @@ pub spec fn is_applied(before: Channel, request: Request, after: Channel) -> Boo
     }
 }
 
+// Whether a notice is about this channel, is true, and is for one of its members. A light needs a
+// flash, and a pack is told `cut` just when the director has forced it off.
+spec fn is_warranted(notice: Notice, before: Channel, request: Request, after: Channel) -> Bool {
+  is_cut = request is :console(:cut(name)) and name == before.name
+  after.bears_out(notice)
+    and before.members.has(notice.to)
+    and (notice.event is :light(_)) == makes_light(before, request)
+    and (notice.event is :cut) == (is_cut and before.stands(notice.to, :talking))
+}
+
 pub fn Station.new() -> Station { Station {} }
 
 // Returns false if there's a channel of that name already.
@@ -129,6 +141,36 @@ pub fn Station.handle(edit self, request: Request, now: Moment) -> Outcome {
     any channel in @channels { channel.bears_out(notice) }
   }
 
+  claim every notice in result.notices {
+    any i in 0..@channels.size {
+      is_warranted(notice, (old @channels)[i], request, @channels[i])
+    }
+  }
+
+  // No notice is left out. A pack is told whenever its standing changes, or it presses talk.
+  claim every i in 0..@channels.size {
+    tells_of_changes((old @channels)[i], @channels[i], result.notices)
+  }
+
+  claim every channel in old @channels {
+    if request is :pack(pack, :talk(name)) and name == channel.name and channel.members.has(pack) {
+      tells_standing(result.notices, pack, channel.name)
+    }
+  }
+
+  // Each member is sent a light once, and they're all sent the same one.
+  claim every channel in old @channels {
+    if request is :pack(pack, _) and makes_light(channel, request) {
+      result.notices.map(notice => notice.to) == channel.members.keys()
+        and every notice in result.notices {
+          notice.channel == channel.name
+            and notice.event is :light(light)
+            and light.number == channel.light_count + 1
+            and light.from == pack
+        }
+    }
+  }
+
   claim if request is :pack(pack, :release | :disconnect) {
     every channel in @channels { not channel.line.has(pack) }
   }
@@ -171,6 +213,13 @@ fn Station.release(edit self, pack: Name) -> List<Notice> {
   claim @channels.size == old @channels.size
   claim every i in 0..@channels.size {
     is_applied((old @channels)[i], :pack(pack, :release), @channels[i])
+      and tells_of_changes((old @channels)[i], @channels[i], result)
+  }
+
+  claim every notice in result {
+    any i in 0..@channels.size {
+      is_warranted(notice, (old @channels)[i], :pack(pack, :release), @channels[i])
+    }
   }
 
   var notices = List<Notice>()
@@ -183,6 +232,13 @@ pub fn Station.disconnect(edit self, pack: Name) -> List<Notice> {
   claim @channels.size == old @channels.size
   claim every i in 0..@channels.size {
     is_applied((old @channels)[i], :pack(pack, :disconnect), @channels[i])
+      and tells_of_changes((old @channels)[i], @channels[i], result)
+  }
+
+  claim every notice in result {
+    any i in 0..@channels.size {
+      is_warranted(notice, (old @channels)[i], :pack(pack, :disconnect), @channels[i])
+    }
   }
 
   claim every channel in @channels { not channel.members.has(pack) and not channel.line.has(pack) }
