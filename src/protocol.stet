@@ -71,7 +71,29 @@ fn format_listing(listing: Listing) -> Text {
   text
 }
 
+// A notice's line, as README.md gives it.
+pub spec fn event_line(channel: Name, event: Event) -> [u8] {
+  match event {
+    :standing(:talking) => "talking ".bytes + channel.bytes + ['\n']
+    :standing(:waiting(place)) =>
+      "waiting ".bytes + channel.bytes + [' '] + signed_decimal(place) + ['\n']
+    :standing(:off) => "off ".bytes + channel.bytes + ['\n']
+    :cut => "cut ".bytes + channel.bytes + ['\n']
+    :light(light) => {
+      "light ".bytes
+        + channel.bytes
+        + [' ']
+        + signed_decimal(light.number)
+        + [' ']
+        + light.from.bytes
+        + ['\n']
+    }
+  }
+}
+
 pub fn format_event(channel: Name, event: Event) -> Text {
+  claim result.bytes == event_line(channel, event)
+
   match event {
     :standing(:talking) => "talking {channel}\n"
     :standing(:waiting(place)) => "waiting {channel} {place}\n"
