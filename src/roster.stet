@@ -4,7 +4,7 @@
 import tasks
 import ./channel { Notice }
 import ./name { Name }
-import ./outbox { Outbox }
+import ./outbox { Outbox, line_for, max_size, place_after }
 
 const max_packs = 1000  // The listener has room for more, so a console can still connect.
 const notice_added = tasks.Notify.new()
@@ -13,7 +13,39 @@ pub shared port Roster = Packs { sign_in, sign_out, post, has_output, take_outpu
 
 pub type SignIn = accepted | name_taken | full
 
-pub type Packs { outboxes: Map<Name, Outbox> = Map() }
+pub type Packs { pub readonly outboxes: Map<Name, Outbox> = Map() }
+  claim @outboxes.size <= max_packs
+
+spec fn only_changes(pack: Name, before: Packs, after: Packs) -> Bool {
+  every other: Name {
+    other == pack or identical(after.outboxes.get(other), before.outboxes.get(other))
+  }
+}
+
+spec fn Packs.has_overflowed(self, pack: Name) -> Bool {
+  @outboxes.get(pack) is some(outbox) and outbox.has_overflowed
+}
+
+// The lines of just this pack's notices, in their order.
+pub spec fn lines_for(pack: Name, notices: [Notice]) -> [u8] {
+  notices.flat_map(notice => if notice.to == pack { line_for(notice) } else { [] })
+}
+
+spec fn latest_place(pack: Name, channel: Name, place: Int?, notices: [Notice]) -> Int? {
+  last = notices.last() else return place
+  earlier = latest_place(pack, channel, place, notices[..notices.size - 1])
+  if last.to == pack { place_after(earlier, channel, last) } else { earlier }
+}
+
+// Whether a pack's outbox was given all of that pack's notices and no others, unless they don't
+// fit.
+spec fn is_posted(pack: Name, notices: [Notice], before: Outbox, after: Outbox) -> Bool {
+  lines = before.lines.bytes + lines_for(pack, notices)
+  if before.has_overflowed or lines.size > max_size { return after.has_overflowed }
+  not after.has_overflowed and after.lines.bytes == lines and every channel: Name {
+    after.places.get(channel) == latest_place(pack, channel, before.places.get(channel), notices)
+  }
+}
 
 pub fn new() -> Packs { Packs {} }
 
@@ -21,16 +53,47 @@ pub fn new() -> Packs { Packs {} }
 pub fn output_added(pack: Name) -> tasks.Notify { notice_added.derive_from_text(pack) }
 
 pub fn Packs.sign_in(edit self, pack: Name) -> SignIn {
+  claim (result is :name_taken) == (old @outboxes).has(pack)
+  claim (result is :accepted) == (not (old @outboxes).has(pack) and old @outboxes.size < max_packs)
+
+  // A pack inherits nothing from an earlier one of its name, and can't disturb one that's here.
+  claim if result is :accepted {
+    @outboxes.get(pack) is some(outbox) and outbox.is_empty() and only_changes(pack, old self, self)
+  } else {
+    identical(self, old self)
+  }
+
   if @outboxes.has(pack) { return :name_taken }
   if @outboxes.size >= max_packs { return :full }
   @outboxes[pack] = Outbox()
   :accepted
 }
 
-pub fn Packs.sign_out(edit self, pack: Name) { @outboxes.swap_remove(pack) }
+pub fn Packs.sign_out(edit self, pack: Name) {
+  claim not @outboxes.has(pack) and only_changes(pack, old self, self)
+
+  @outboxes.swap_remove(pack)
+}
 
 // Returns the packs whose outboxes this made overflow.
 pub fn Packs.post(edit self, notices: [Notice]) -> List<Name> {
+  claim every pack: Name { @outboxes.has(pack) == (old @outboxes).has(pack) }
+  claim every pack: Name {
+    if (old @outboxes).get(pack) is some(before) and @outboxes.get(pack) is some(after) {
+      is_posted(pack, notices, before, after)
+    }
+  }
+
+  // Nothing reaches a pack that has no notice.
+  claim every pack: Name {
+    notices.any(notice => notice.to == pack)
+      or identical(@outboxes.get(pack), (old @outboxes).get(pack))
+  }
+
+  claim every pack: Name {
+    result.has(pack) == (@has_overflowed(pack) and not (old self).has_overflowed(pack))
+  }
+
   var overflowed = List<Name>()
   for notice in notices {
     edit outbox = @outboxes.get(notice.to) else panic("a pack signed out but is still on a channel")
@@ -44,12 +107,24 @@ pub fn Packs.post(edit self, notices: [Notice]) -> List<Name> {
 }
 
 pub fn Packs.has_output(self, pack: Name) -> Bool {
+  claim @outboxes.get(pack) is some(own) and result == not own.is_empty()
+
   outbox = @outboxes.get(pack) else panic("the pack isn't signed in")
   outbox.has_news()
 }
 
 // Returns none if the pack's outbox has overflowed.
 pub fn Packs.take_output(edit self, pack: Name) -> Text? {
+  claim only_changes(pack, old self, self)
+  claim (result is none) == (old self).has_overflowed(pack)
+    and (result is none) == @has_overflowed(pack)
+  claim if result is some(text) {
+    (old @outboxes).get(pack) is some(before)
+      and text.bytes == before.contents()
+      and @outboxes.get(pack) is some(after)
+      and after.is_empty()
+  }
+
   edit outbox = @outboxes.get(pack) else panic("the pack isn't signed in")
   outbox.take_text()
 }
