@@ -38,6 +38,10 @@ pub fn handle_connection(edit connection: Connection, tokens: config.Tokens) fai
     if request is :console(_) { auth_throttle.verify_token_text returned :valid(_) }
   }
 
+  // Nor can a connection go around the owner.
+  claim never uses owner.Requests except [owner.ask]
+  claim never uses Roster.post
+
   connection.mark_idle()
   match protocol.parse_greeting(read_line(edit connection, pack_idle_timeout)) {
     some(:pack(name)) => serve_pack(edit connection, name)
@@ -57,12 +61,42 @@ unique type SignedInPack { name: Name } cleanup disconnect(name)
 
 // The name is freed last, so that a new pack of that name can't inherit this one's channels.
 fn disconnect(pack: Name) {
+  claim before owner.ask(request) { request == :pack(pack, :disconnect) }
+  claim before Roster.sign_out(freed) {
+    freed == pack and owner.ask(:pack(pack, :disconnect)) returned _
+  }
+
+  claim Roster.sign_out(pack) called
+
   // This only goes unanswered once the owner has stopped, and the channels are gone with it.
   _ = tasks.uncanceled(forever, () => owner.ask(:pack(pack, :disconnect)))
   Roster.sign_out(pack)
 }
 
 fn serve_pack(edit connection: Connection, name: Name) fails EndReason {
+  // A connection acts for just its own pack, and only once it has been given the name.
+  claim before ask_owner(request) {
+    request is :pack(from, _) and from == name and Roster.sign_in(name) returned :accepted
+  }
+
+  claim before Roster.take_output(whose) {
+    whose == name and Roster.sign_in(name) returned :accepted
+  }
+
+  // It disconnects that pack as it ends, and no other.
+  claim after Roster.sign_in returned :accepted { disconnect(name) called }
+  claim if succeeds or fails {
+    (Roster.sign_in returned :accepted or disconnect never called)
+      and every disconnect(gone) returned _ { gone == name }
+  }
+
+  // What's taken from its outbox is sent before any more is taken.
+  claim before Roster.take_output(_) {
+    after Roster.take_output returned some(taken) {
+      any Connection.send(_, sent) returned _ { sent.starts_with(taken) }
+    }
+  }
+
   match Roster.sign_in(name) {
     :accepted => {}
     :name_taken => return say_goodbye(edit connection, :name_taken)
@@ -121,6 +155,10 @@ fn run_pack_command(pack: Name, command: PackCommand, edit flashes: rate_limit.B
 }
 
 fn serve_console(edit connection: Connection, director: Str) fails EndReason {
+  // A console can't act for a pack, or take its notices.
+  claim before ask_owner(request) { request is :console(_) }
+  claim never uses Roster
+
   connection.idle_timeout = console_idle_timeout
   connection.send(protocol.format_reply(:ok))
   loop {

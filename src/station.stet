@@ -90,6 +90,10 @@ spec fn is_warranted(notice: Notice, before: Channel, request: Request, after: C
     and (notice.event is :cut) == (is_cut and before.stands(notice.to, :talking))
 }
 
+pub spec fn Station.is_rid_of(self, pack: Name) -> Bool {
+  every channel in @channels { not channel.members.has(pack) and not channel.line.has(pack) }
+}
+
 pub fn Station.new() -> Station { Station {} }
 
 // Returns false if there's a channel of that name already.
@@ -241,7 +245,10 @@ pub fn Station.disconnect(edit self, pack: Name) -> List<Notice> {
     }
   }
 
-  claim every channel in @channels { not channel.members.has(pack) and not channel.line.has(pack) }
+  claim @is_rid_of(pack)
+  claim every other: Name {
+    if (old self).is_rid_of(other) { @is_rid_of(other) }
+  }
 
   var notices = List<Notice>()
   for edit channel in @channels { notices.append(channel.leave(pack)) }
