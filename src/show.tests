@@ -1,10 +1,12 @@
-// Simulated shows. Packs and a console act at once on the real server, in many orders, and the
-// talker limit and the queue order are checked at every step.
+// Simulated shows. Packs and a console act at once on the real server, in many orders. The talker
+// limit, the queue order and the order of the lights are checked at every step, and afterward so is
+// what each pack heard.
 import sim
 import tasks
 import server/mailbox
 import server/scenarios { close, wait, write_bytes }
 import ./channel { Notice, Standing }
+import ./link { Flashers, Link }
 import ./main
 import ./name { Name }
 import ./owner { Requests }
@@ -19,7 +21,13 @@ data Press { pack: Name, channel: Name, standing: Standing }
 
 // The real roster, and a record of what passes through it. A press is added when the station first
 // answers it, so they're in the order that they arrived.
-shared type Witness { real: Packs = roster.new(), presses: List<Press> = [], press_count: Int = 0 }
+shared type Witness {
+  real: Packs = roster.new(),
+  presses: List<Press> = [],
+  press_count: Int = 0,
+  flashers: Flashers = Map(),
+  are_lights_in_order: Bool = true,
+}
 
 Witness is Roster {
   fn sign_in(edit self, pack: Name) -> SignIn { @real.sign_in(pack) }
@@ -35,6 +43,12 @@ Witness is Roster {
 
   fn post(edit self, notices: [Notice]) -> List<Name> {
     for notice in notices { @record(notice) }
+    if notices.first() is some(Notice { channel, event: :light(light), .. }) {
+      edit flashers = @flashers.get_or_insert(channel, [])
+      flashers.push(light.from)
+      if light.number != flashers.size { @are_lights_in_order = false }
+    }
+
     @real.post(notices)
   }
 }
@@ -76,29 +90,30 @@ fn is_in_press_order() -> Bool {
 
 fn send(connection: Str, text: Str) { _ = write_bytes(connection, text, 200ms) }
 
-fn arrive(pack: Str) {
-  send(pack, "pack {pack}\njoin stage\njoin cams\ntalk stage\n")
+fn flashers_so_far() -> Flashers { Roster.flashers }
+
+fn arrive(pack: Str) -> Link {
+  var link = Link(pack)
+  link.send("pack {pack}\njoin stage\njoin cams\ntalk stage\n", flashers_so_far)
+  link
 }
 
-fn play_pack(pack: Str) {
-  arrive(pack)
+// Makes four of these moves, or drops off and comes back. Returns its connections, oldest first.
+fn play_pack(pack: Str, moves: [Str]) -> List<Link> {
+  var earlier = List<Link>(), link = arrive(pack)
   for _ in 0..4 {
-    match Sim.below(6) {
-      0 => send(pack, "talk cams\n")
-      1 => send(pack, "release\ntalk stage\n")
-      2 => send(pack, "talk stage\ntalk cams\nrelease\n")
-      3 => send(pack, "leave stage\ntalk stage\njoin stage\n")
-      4 => send(pack, "flash stage\ntalk stage\n")
-      else => {
-        close(pack)
-        wait(100ms)
-        arrive(pack)
-      }
+    if moves.get(Sim.below(moves.size + 1)) is some(lines) {
+      link.send(lines, flashers_so_far)
+    } else {
+      close(pack)
+      wait(100ms)
+      earlier.push(replace(edit link, arrive(pack)))
     }
   }
 
   // A pack whose battery dies closes nothing.
   if Sim.below(2) == 0 { close(pack) }
+  earlier + [link]
 }
 
 fn play_director() {
@@ -113,22 +128,46 @@ fn run_station() -> u8 {
   0
 }
 
-test "a busy show keeps to the talker limits and the queue order" {
+fn run_show(cast: [Text], moves: [Str]) {
   channels = limits.map(((channel, limit)) => "{channel}:{limit}")
   settings = ["CONSOLE_TOKENS=dee:{token}", "--listen", "127.0.0.1:8090", channels[0], channels[1]]
   scenarios.run(run_station, settings: settings, () => {
-    always(
-      () => is_within_limits() and is_in_press_order(),
+    links = always(
+      () => is_within_limits() and is_in_press_order() and Roster.are_lights_in_order,
       () => {
-        simulate(only: [], () => {
-          _ = tasks.all(() => tasks.map(packs, pack => play_pack(pack)), play_director)
+        (played, _) = simulate(only: [], () => {
+          tasks.all(() => tasks.map(cast, pack => play_pack(pack, moves)), play_director)
         })
 
         wait(11s)
+        played.join([])
       },
     )
 
-    expect Roster.press_count >= packs.size
+    expect Roster.press_count >= cast.size
     expect Roster.presses.is_empty()
+    for link in links {
+      for (channel, _) in limits { link.check(channel, Roster.flashers.get(channel) else []) }
+    }
   })
+}
+
+test "a busy show keeps to the talker limits and the queue order" {
+  run_show(packs, [
+    "talk cams\n",
+    "release\ntalk stage\n",
+    "talk stage\ntalk cams\nrelease\n",
+    "leave stage\ntalk stage\njoin stage\n",
+    "flash stage\ntalk stage\n",
+  ])
+}
+
+test "members see every light in order as packs come and go, and nobody else sees any" {
+  run_show(packs[..3], [
+    "flash stage\nflash cams\nflash stage\n",
+    "flash cams\nflash cams\ntalk cams\n",
+    "leave cams\nflash cams\nflash stage\n",
+    "flash stage\nleave stage\njoin cams\nflash cams\n",
+    "leave stage\njoin stage\nflash stage\n",
+  ])
 }
