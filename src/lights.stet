@@ -66,8 +66,4 @@ proof fn sole_notice(pack: Name, notices: [Notice], own: Int) {
   require 0 <= own < notices.size
   require every i in 0..notices.size { (notices[i].to == pack) == (i == own) }
   claim lines_for(pack, notices) == line_for(notices[own])
-
-  prove lines_for(pack, notices[..own]) == []
-  prove lines_for(pack, notices[own + 1..]) == []
-  prove notices == notices[..own] + [notices[own]] + notices[own + 1..]
 }
