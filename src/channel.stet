@@ -90,7 +90,12 @@ pub spec fn Channel.bears_out(self, notice: Notice) -> Bool {
   }
 }
 
-pub fn Channel.new(name: Name, limit: Limit) -> Channel { Channel { name, limit } }
+pub fn Channel.new(name: Name, limit: Limit) -> Channel {
+  claim result.name == name and result.limit == limit
+  claim result.members.is_empty() and result.light_count == 0
+
+  Channel { name, limit }
+}
 
 pub fn Channel.talkers(self) -> [Name] {
   claim result.size <= @limit

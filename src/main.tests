@@ -52,6 +52,30 @@ test "a name belongs to one connection at a time" {
   })
 }
 
+test "of several that ask for a name at once, just one gets it" {
+  with_station(() => {
+    replies = simulate(only: [], () => {
+      tasks.map(["a", "b", "c"], connection => send(connection, "pack ann\njoin cams\ntalk cams\n"))
+    })
+
+    expect replies.sorted()
+      == ["bye name_taken\n", "bye name_taken\n", "ok\nok\ntalking cams\nok\n"]
+
+    // Those that were turned away didn't take it off the floor as they went.
+    connect("bo", ["cams"])
+    expect send("bo", "talk cams\n") == "waiting cams 1\nok\n"
+  })
+}
+
+test "a line may have 256 bytes" {
+  with_station(() => {
+    connect("ann", [])
+    ending = each("\n", "\r\n")
+    expect send("ann", "ping".pad_end(256) + ending) == "ok\n"
+    expect_goodbye("ann", "ping".pad_end(257) + ending, "bad_command")
+  })
+}
+
 test "a line that isn't a command ends the connection" {
   with_station(() => {
     expect_goodbye("a", "join stage\n", "bad_command")
