@@ -11,6 +11,8 @@ pub shared port Requests = mailbox.Mailbox<Request, Reply>
 pub fn run(initial: Station) {
   claim never uses network  // So no pack's socket can hold it up.
   claim never uses Roster except [answer]
+  claim never uses Station.handle except [answer]
+  claim never uses Station.disconnect except [Station.handle, deliver]
 
   var station = copy initial
   mailbox.serve(Requests, request => answer(edit station, request))
