@@ -4,6 +4,7 @@
 - **Who holds the patch?** SPEC.md says that a pack "joins the channels it's patched to". Here the pack knows its patch, and needs no password, so anyone who can reach the station can join any channel. Only the console needs a token.
 - **May a pack talk on several channels at once?** SPEC.md has it press talk on "one of them", but also free "every floor it held". Here it may, and one release ends them all.
 - **Does forcing the talkers off also empty the queue?** Here it doesn't. Those who were waiting get the floor, in order.
+- **Should the limit on flashes outlast a connection?** Here it doesn't, so a client that keeps reconnecting can flash without limit, and get members on slow links dropped as `too_slow`. That strains rule 7. But names are free to choose, and a limit for a whole channel would let that client use up everyone's flashes.
 
 ## What must always hold
 1. No channel ever has more talkers than its limit.
@@ -22,10 +23,10 @@
 - A pack that joins isn't sent earlier lights.
 - A pack that moves up several places before it can be told is sent only the latest.
 - The console sees the latest light of each of the last 100 packs to flash on a channel, even those that have gone.
-- A connection may flash 20 times a second, in bursts of up to 100. More get `too_fast`, and nobody sees them.
+- A connection may flash 20 times a second, in bursts of up to 100. More get `too_fast`, and nobody sees them. A flash that's refused for another reason counts too.
 - A pack is dropped as `too_slow` once 256 KB of notices are waiting for it, so it never sees a gap in the lights.
 - A pack is dropped, with no `bye`, if one write to it takes 5 seconds, and a console if it reads nothing for that long. A pack's commands, even a release, aren't read during a write, so a silent pack may last 15 seconds in place of 10.
 - A console has 10 minutes to send each line, and a new connection has 10 seconds to send its first. As for a pack, part of a line buys no time.
 - There's room for 1,000 packs, and consoles don't count toward that.
 - A line may have 256 bytes, and end in LF or CR LF. A longer or blank one is a `bad_command`.
-- CONSOLE_TOKENS is required, and may hold several NAME:TOKEN pairs, with commas between them.
+- CONSOLE_TOKENS is required, and may hold several NAME:TOKEN pairs, with commas between them. Wrong tokens lead to `try_later` only from a public address, so use long, random ones.

@@ -58,20 +58,42 @@ Its first line is `console TOKEN`. It can send `ping`, `cut CHANNEL` to force th
     < ok
 
 ### Errors
-After `error`, nothing has changed. The reason is `unknown_channel`, `not_member` or `too_fast`.
+After `error`, no channel has changed. The reason is `unknown_channel`, `not_member` or `too_fast`.
 
 After `bye`, the station closes the connection. The reason is `bad_command`, `bad_token`, `try_later` (too many bad tokens), `name_taken`, `station_full`, `silent`, `too_slow` or `shutting_down`. NOTES.md has the limits behind these.
 
 ## What's proved
-These are about the channels as the station holds them, and the notices that it makes.
+The proofs follow a request from the moment that it has been read, until its notices are handed to the packs' sockets.
+
+**Floors and queues**
 - A channel never has more talkers than its limit, and nobody waits while a floor is free.
 - A new press goes to the back, and nobody ever overtakes a pack that's talking or waiting. A cut removes just the talkers.
-- A release or a disconnect takes the pack off every floor and queue, and a channel's release removes nobody else.
-- A pack is a member from when it joins until it leaves or disconnects. Only members talk, wait or flash, and a member's press or flash is never refused by the channel.
-- A flash makes one notice for each member and for nobody else, with the channel's next number.
-- Every notice of a floor or a place is true when it's made, and a channel makes one for each pack whose standing changes.
-- A connection can't list or cut until its token has been accepted.
+- A release or a disconnect takes the pack off every floor and queue. Nothing that a pack asks for takes another off a floor, a queue or a channel.
+- A pack is a member from when it joins until it leaves or disconnects. Only members talk, wait or flash.
+- A request that names a channel changes no other channel's members, talkers, queue or light numbers.
+- The station refuses a request just when there's no such channel, or a pack that isn't a member presses or flashes. It then changes nothing, and tells no other pack.
+- The console's list has each channel's true talkers and queue.
 
-The rest is only tested: reading commands and applying each to the right channel, noticing that a pack is gone, getting notices to the right sockets in order, the list of who flashed, and the limits on slow and flooding packs. The tests compare the station with a plain model, check the limit and the queue order at every step of simulated shows, and run the built program with 1,000 packs on 16 channels.
+**Notices and lights**
+- Every notice is true when it's made, and is for a pack that was a member of that channel. There's one for each pack that presses talk, or whose floor or place changes.
+- A flash adds its light once to each member's outbox, after what's already there, with the channel's next number. It leaves every other pack's outbox as it was, and nothing else makes a light.
+- An outbox gets all of its pack's notices and no others. It gives them out once and in order, except that only the latest place in each queue is kept, and goes last.
+- A notice is lost only if the outbox would pass 256 KB. That pack then gets no later ones, and is taken off its channels as if it had disconnected, before the next request. The others are told how that moves them.
+
+**Connections**
+- A name has one holder at a time, who starts with an empty outbox.
+- A pack's connection makes requests only in its own name, and takes only from its own outbox. It hands what it took to the socket before it takes more.
+- When a pack's connection ends, it asks to disconnect that pack, and only then frees the name.
+- A connection can't list or cut until its token has been accepted.
+- The task that holds the channels never uses a socket.
+
+### Where the proofs stop
+They rely on Stet's libraries to pass requests on in the order that they arrive, to check a token, and to write bytes to a socket. Disconnecting a pack after a panic is left to a Stet cleanup, and is neither proved nor tested here. These are only tested:
+- reading the options and the commands, and the wording of replies and of the console's list
+- that a connection passes on each command, and wakes to send a notice
+- noticing that a pack is gone, and every time limit
+- the limit on how fast a pack may flash, and the list of who flashed
+
+The tests compare the station with a plain model. Simulated shows check the limit, the queue order and the order of the lights at every step, and then that each pack heard every light that it should have, in order, and no others. Scripts run the built program with 1,000 packs on 16 channels, and with packs that read late or slowly.
 
 That a pack is signed in whenever it's sent something is checked at run time.
