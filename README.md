@@ -71,7 +71,7 @@ The proofs follow a request from the moment that it has been read, until its not
 - A release or a disconnect takes the pack off every floor and queue. Nothing that a pack asks for takes another off a floor, a queue or a channel.
 - A pack is a member from when it joins until it leaves or disconnects. Only members talk, wait or flash.
 - A request that names a channel changes no other channel's members, talkers, queue or light numbers.
-- The station refuses a request just when there's no such channel, or a pack that isn't a member presses or flashes. It then changes nothing, and tells no other pack.
+- Apart from `too_fast`, a request is refused just when there's no such channel, or a pack that isn't a member presses or flashes. Then nothing changes, and no other pack is told.
 - The console's list has each channel's true talkers and queue.
 
 **Notices and lights**
