@@ -1,6 +1,8 @@
 // These tests run the real main on a simulated network and clock.
 import tasks
-import server/scenarios { checkpoint, close, run_command, send_sigterm, wait, write_bytes }
+import server/scenarios {
+  checkpoint, close, main_host, run_command, send_sigterm, wait, write_bytes,
+}
 
 with scenarios
 
@@ -366,6 +368,19 @@ test "a pack that pings keeps the floor, and a console may be quiet for longer" 
     }
 
     expect send("console", "list\n") == "channel stage 2\nchannel cams 1\ntalking cams ann\nok\n"
+  })
+}
+
+test "a talker that pings in time keeps the floor, though the station is held up" {
+  with_station(() => {
+    connect("ann", ["cams"])
+    expect send("ann", "talk cams\n") == "talking cams\nok\n"
+    wait(8s)
+    main_host().pause(3s)
+    wait(1s)
+    expect send("ann", "ping\n") == ""
+    wait(2s)
+    expect send("ann", "talk cams\n") == "ok\ntalking cams\nok\n"
   })
 }
 
