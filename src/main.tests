@@ -1,4 +1,5 @@
 // These tests run the real main on a simulated network and clock.
+import sim
 import tasks
 import server/scenarios {
   checkpoint, close, main_host, run_command, send_sigterm, wait, write_bytes,
@@ -383,6 +384,47 @@ test "a talker that pings in time keeps the floor, though the station is held up
     expect send("ann", "talk cams\n") == "ok\ntalking cams\nok\n"
   })
 }
+
+type Client = newcomer | pack | console
+
+// How long before a client's line is due. A scene's line takes a few ms to arrive.
+type SpareMs = Int where 10 <= it <= 3000
+type PauseMs = Int where 0 <= it <= 30_000
+
+test "a line that's sent in time is answered, whenever the station is held up" (
+  client: Client,
+  sent_early_by: SpareMs,
+  paused_early_by: SpareMs,
+  pause: PauseMs,
+  is_in_pieces: Bool,
+) {
+  sim.set_max_delay(0s)  // Or a line that was sent in time could arrive late.
+  (greeting, line, limit) = match client {
+    :newcomer => ("", "pack ann", 10s)
+    :pack => ("pack ann\n", "ping", 10s)
+    :console => ("console {token}\n", "ping", 10m)
+  }
+
+  with_station(() => {
+    wait(1s)
+    due = checkpoint().at + limit.ms()
+    _ = send("client", greeting + if is_in_pieces { line } else { "" })
+    (heard, _) = tasks.all(
+      () => {
+        wait_until(due - sent_early_by)
+        write_bytes("client", if is_in_pieces { "\n" } else { "{line}\n" }, 40s).bytes()
+      },
+      () => {
+        wait_until(due - paused_early_by)
+        main_host().pause(Duration.from_ms(pause))
+      },
+    )
+
+    expect heard == "ok\n".bytes
+  })
+}
+
+fn wait_until(at: Int) { _ = tasks.sleep(Duration.from_ms(at - checkpoint().at)) }
 
 test "a pack that flashes too fast is refused, but can still release" {
   with_station(() => {
