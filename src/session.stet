@@ -128,15 +128,24 @@ fn serve_pack(edit connection: Connection, name: Name) fails EndReason {
 fn read_pack_line(edit connection: Connection, pack: Name, due: MonotonicTime) -> List<u8>?
     fails EndReason {
   time_left = due - Clock.monotonic()
-  if time_left < last_look { return read_line(edit connection, last_look) }
+  if time_left < last_look { return read_late_line(edit connection) }
   tasks.limit_waits(time_left, () => {
     connection.read_line_or(max_line_size, roster.output_added(pack), () => Roster.has_output(pack))
-  })
+  }) catch :idle {
+    read_late_line(edit connection)
+  }
 }
 
 // The listener's own timeouts start again at each byte, so this limits the whole line.
 fn read_line(edit connection: Connection, timeout: Duration) -> List<u8> fails EndReason {
-  tasks.limit_waits(timeout, () => connection.read_line(max_line_size))
+  tasks.limit_waits(timeout, () => connection.read_line(max_line_size)) catch :idle {
+    read_late_line(edit connection)
+  }
+}
+
+// If the station was held up, a wait can time out though its line arrived in time.
+fn read_late_line(edit connection: Connection) -> List<u8> fails EndReason {
+  tasks.limit_waits(last_look, () => connection.read_line(max_line_size))
 }
 
 // This limits the whole write, or a pack that read it slowly enough could keep a floor meanwhile.
