@@ -1,4 +1,5 @@
 // These tests run the real main on a simulated network and clock.
+import net
 import sim
 import tasks
 import server/scenarios {
@@ -489,6 +490,27 @@ test "a pack that takes nothing for five seconds is dropped" {
     wait(4s)
     expect receive("cy") == ""
     wait(1s)
+    expect receive("cy") == "talking stage\n"
+  })
+}
+
+// Ann has a floor on the stage, and hasn't read this many thousand lights. Two are enough to fill
+// her socket, which is a plain one because a scene's own connections read whenever they write.
+fn connect_laggard(thousands: Int) -> net.Conn {
+  socket = net.connect("127.0.0.1", 8090)
+  socket.add("pack ann\njoin cams\njoin stage\ntalk stage\n")
+  wait(10ms)
+  for _ in 0..thousands { flash_thousand("cams") }
+  socket
+}
+
+test "a talker that's behind with its lights gives up the floor as soon as it releases" {
+  with_station(() => {
+    ann = connect_laggard(2)
+    for pack in ["bo", "cy"] { connect(pack, ["stage"]) }
+    expect send("bo", "talk stage\n") == "talking stage\nok\n"
+    expect send("cy", "talk stage\n") == "waiting stage 1\nok\n"
+    ann.add("release\n")
     expect receive("cy") == "talking stage\n"
   })
 }
