@@ -514,3 +514,85 @@ test "a talker that's behind with its lights gives up the floor as soon as it re
     expect receive("cy") == "talking stage\n"
   })
 }
+
+type Thousands = Int where 0 <= it <= 3
+type Move = join | leave | talk | release | flash | ping | read_a_little
+type Exit = hang_up | bad_line | long_line
+
+// Where a pack stands, if it has the stage to itself.
+data Solo { is_member: Bool = true, is_talking: Bool = true, flashes: Int = 0 }
+
+// Returns the line to send, and what the station owes in return.
+fn Solo.make(edit self, move: Move) -> (Text, Text) {
+  off = if @is_talking { "off stage\n" } else { "" }
+  match move {
+    :talk | :flash if not @is_member => ("{move} stage\n", "error not_member\n")
+    :join => {
+      @is_member = true
+      ("join stage\n", "ok\n")
+    }
+    :leave => {
+      (@is_member, @is_talking) = (false, false)
+      ("leave stage\n", "{off}ok\n")
+    }
+    :talk => {
+      @is_talking = true
+      ("talk stage\n", "talking stage\nok\n")
+    }
+    :release => {
+      @is_talking = false
+      ("release\n", "{off}ok\n")
+    }
+    :flash => {
+      @flashes += 1
+      ("flash stage\n", "light stage {@flashes} ann\nok\n")
+    }
+    :ping => ("ping\n", "ok\n")
+    :read_a_little => ("", "")
+  }
+}
+
+fn Solo.expect_listed(self) {
+  listed = send("console", "list\n")
+  expect listed.contains("talking stage ann\n") == @is_talking
+  expect listed.contains("flashed stage {@flashes} ann ") == (@flashes > 0)
+}
+
+test "however far behind a pack is, it's obeyed at once, and then hears everything in order" (
+  backlog: Thousands,
+  moves: [Move; 8],
+  exit: Exit,
+) {
+  sim.set_max_delay(0s)  // So that it's all over before the pack is dropped for not reading.
+  with_station(() => {
+    connect_console()
+    ann = connect_laggard(backlog)
+    var solo = Solo {}, owed = "", heard = List<u8>()
+    for move in moves {
+      (line, answer) = solo.make(move)
+      ann.add(line)
+      owed.add(answer)
+      if move is :read_a_little { _ = Net.read_some(ann, edit heard, 9999) }
+      wait(10ms)
+      solo.expect_listed()
+    }
+
+    match exit {
+      :hang_up => Net.shutdown(ann)
+      :bad_line => ann.add("dance\n")
+      :long_line => ann.add("a".repeat(300))
+    }
+
+    if exit is not :hang_up { owed.add("bye bad_command\n") }
+    wait(10ms)
+    Solo { ..solo, is_talking: false }.expect_listed()
+
+    while Net.read(ann, edit heard, 64 << 10) is :ok(_) {}
+    text = heard.utf8_lossy()
+    lines = text.lines()
+    lights = backlog * 1000
+    expect lines.first_items(5) == ["ok", "ok", "ok", "talking stage", "ok"]
+    expect_lights_in_order(lines[5..].first_items(lights), lights)
+    expect lines[5 + lights..] == owed.lines()
+  })
+}
