@@ -24,9 +24,10 @@
 - A pack that moves up several places before it can be told is sent only the latest.
 - The console sees the latest light of each of the last 100 packs to flash on a channel, even those that have gone.
 - A connection may flash 20 times a second, in bursts of up to 100. More get `too_fast`, and nobody sees them. A flash that's refused for another reason counts too.
-- A pack is dropped as `too_slow` once 256 KB of notices are waiting for it, so it never sees a gap in the lights.
-- A pack is dropped, with no `bye`, if one write to it takes 5 seconds, and a console if it reads nothing for that long. A pack's commands, even a release, aren't read during a write, so a silent pack may last 15 seconds in place of 10.
-- A console has 10 minutes to send each line, and a new connection has 10 seconds to send its first. As for a pack, part of a line buys no time.
+- A pack is dropped as `too_slow` once 256 KB of notices are waiting behind those that are being sent, or if it sends a command while 256 KB are still being sent. So it never sees a gap in the lights.
+- A pack or a console is dropped, with no `bye`, if its socket is full and takes nothing for 5 seconds. Until then, a pack's commands are still carried out at once.
+- When a pack's connection ends, it leaves its channels first, and then has 5 seconds to read what was being sent.
+- A console has 10 minutes to send each line, and a new connection has 10 seconds to send its first. As for a pack, part of a line buys no time. A line that arrives in time counts, even if the station is held up.
 - There's room for 1,000 packs, and consoles don't count toward that.
 - A line may have 256 bytes, and end in LF or CR LF. A longer or blank one is a `bad_command`.
 - CONSOLE_TOKENS is required, and may hold several NAME:TOKEN pairs, with commas between them. Wrong tokens lead to `try_later` only from a public address, so use long, random ones.

@@ -82,7 +82,7 @@ The proofs follow a request from the moment that it has been read, until its not
 
 **Connections**
 - A name has one holder at a time, who starts with an empty outbox.
-- A pack's connection makes requests only in its own name, and takes only from its own outbox. It hands what it took to the socket before it takes more.
+- A pack's connection makes requests only in its own name, and takes only from its own outbox. It puts what it took in line for the socket before it takes more, and only what the socket has accepted leaves that line.
 - When a pack's connection ends, it asks to disconnect that pack, and only then frees the name.
 - A connection can't list or cut until its token has been accepted.
 - The task that holds the channels never uses a socket.

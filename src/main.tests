@@ -515,6 +515,40 @@ test "a talker that's behind with its lights gives up the floor as soon as it re
   })
 }
 
+test "a pack that's behind may send a line in pieces, even while the station is held up" {
+  with_station(() => {
+    ann = connect_laggard(2)
+    for piece in ["rel", "ease", "\ndan", "ce\n"] {
+      main_host().pause(each(0s, 200ms))
+      ann.add(piece)
+      wait(300ms)
+    }
+
+    expect read_to_end(ann).lines().last_items(3) == ["off stage", "ok", "bye bad_command"]
+  })
+}
+
+fn read_to_end(socket: net.Conn) -> Text {
+  var heard = List<u8>()
+  while Net.read(socket, edit heard, 64 << 10) is :ok(_) {}
+  heard.utf8_lossy()
+}
+
+test "a pack that keeps asking and never reads is dropped once 256 KB of replies are waiting" {
+  with_station(() => {
+    connect_console()
+    ann = connect_laggard(0)
+
+    // Each reply has 22 bytes, and the socket holds 64 KB.
+    ann.add("join bar\n".repeat(14_800))
+    expect send("console", "list\n").contains("talking stage ann\n")
+    ann.add("join bar\n".repeat(200))
+    wait(10ms)
+    expect not send("console", "list\n").contains("talking stage ann\n")
+    expect read_to_end(ann).ends_with("error unknown_channel\nbye too_slow\n")
+  })
+}
+
 type Thousands = Int where 0 <= it <= 3
 type Move = join | leave | talk | release | flash | ping | read_a_little
 type Exit = hang_up | bad_line | long_line
@@ -587,8 +621,7 @@ test "however far behind a pack is, it's obeyed at once, and then hears everythi
     wait(10ms)
     Solo { ..solo, is_talking: false }.expect_listed()
 
-    while Net.read(ann, edit heard, 64 << 10) is :ok(_) {}
-    text = heard.utf8_lossy()
+    text = heard.utf8_lossy() + read_to_end(ann)
     lines = text.lines()
     lights = backlog * 1000
     expect lines.first_items(5) == ["ok", "ok", "ok", "talking stage", "ok"]

@@ -5,7 +5,9 @@ import tasks
 import server/auth_throttle
 import server/config
 import server/listener { Connection, EndReason }
+import ./downlink { Downlink, write_timeout }
 import ./name { Name }
+import ./outbox
 import ./owner
 import ./protocol { Goodbye, PackCommand, max_line_size }
 import ./roster { Roster }
@@ -15,10 +17,8 @@ import ./station { Reply, Request }
 // gone. Only a whole line counts, or one that dribbled bytes could keep a floor for good.
 const pack_idle_timeout = 10s
 const console_idle_timeout = 10m
-const last_look = 100ms  // to read a line that arrived in time, while the station was busy
-
-// A pack's commands aren't read while it's being written to.
-const write_timeout = 5s
+const last_look = 100ms   // to read a line that arrived in time, while the station was busy
+const write_retry = 50ms  // how often a full socket is tried again
 
 // Every member is sent each flash, so without a limit, one stuck button could overflow their
 // outboxes.
@@ -44,7 +44,7 @@ pub fn handle_connection(edit connection: Connection, tokens: config.Tokens) fai
 
   connection.mark_idle()
   match protocol.parse_greeting(read_line(edit connection, pack_idle_timeout)) {
-    some(:pack(name)) => serve_pack(edit connection, name)
+    some(:pack(name)) => handle_pack(edit connection, name)
     some(:console(token)) => {
       match auth_throttle.verify_token_text(connection.socket, token, tokens) {
         :valid(director) => serve_console(edit connection, director)
@@ -73,7 +73,20 @@ fn disconnect(pack: Name) {
   Roster.sign_out(pack)
 }
 
-fn serve_pack(edit connection: Connection, name: Name) fails EndReason {
+// A pack is off its channels before anything waits for it to read.
+fn handle_pack(edit connection: Connection, name: Name) fails EndReason {
+  var downlink = Downlink(connection.socket)
+  goodbye = serve_pack(edit connection, edit downlink, name) catch reason {
+    if reason is not :aborted { downlink.finish() }
+    fail reason
+  }
+
+  downlink.finish()
+  say_goodbye(edit connection, goodbye)
+}
+
+fn serve_pack(edit connection: Connection, edit downlink: Downlink, name: Name) -> Goodbye
+    fails EndReason {
   // A connection acts for just its own pack, and only once it has been given the name.
   claim before ask_owner(request) {
     request is :pack(from, _) and from == name and Roster.sign_in(name) returned :accepted
@@ -90,49 +103,66 @@ fn serve_pack(edit connection: Connection, name: Name) fails EndReason {
       and every disconnect(gone) returned _ { gone == name }
   }
 
-  // What's taken from its outbox is sent before any more is taken.
+  // What's taken from its outbox is put in line for its socket before any more is taken.
   claim before Roster.take_output(_) {
     after Roster.take_output returned some(taken) {
-      any Connection.send(_, sent) returned _ { sent.starts_with(taken) }
+      any Downlink.add(_, added) returned _ { added.starts_with(taken) }
     }
   }
 
+  // Nothing waits for it to read.
+  claim never uses Connection.send
+  claim never uses Downlink.finish
+
   match Roster.sign_in(name) {
     :accepted => {}
-    :name_taken => return say_goodbye(edit connection, :name_taken)
-    :full => return say_goodbye(edit connection, :station_full)
+    :name_taken => return :name_taken
+    :full => return :station_full
   }
 
   pack = SignedInPack { name }
+  connection.idle_timeout = forever  // line_due takes its place.
   var flashes = rate_limit.Bucket.full(flash_rate, Clock.monotonic())
   var reply = protocol.format_reply(:ok)
   var line_due = Clock.monotonic() + pack_idle_timeout
   loop {
-    // The notices that a command caused go out before its reply.
-    notices = Roster.take_output(pack.name) else return say_goodbye(edit connection, :too_slow)
-    send(edit connection, notices + replace(edit reply, ""))
+    // The notices that a command caused go out before its reply. Others stay in the outbox while
+    // the socket is full.
+    if not reply.is_empty() or not downlink.is_behind() {
+      if downlink.unsent.size > outbox.max_size { return :too_slow }
+      notices = Roster.take_output(pack.name) else return :too_slow
+      downlink.add(notices + replace(edit reply, ""))
+    }
 
+    downlink.send_what_fits()
     connection.mark_idle()
-    line = read_pack_line(edit connection, name, line_due) else continue
+    line = read_pack_line(edit connection, name, line_due, downlink.is_behind()) else continue
     line_due = Clock.monotonic() + pack_idle_timeout
 
     // The client may be speaking some other protocol, so nothing after a bad line is run.
-    command =
-      protocol.parse_pack_command(line) else return say_goodbye(edit connection, :bad_command)
+    command = protocol.parse_pack_command(line) else return :bad_command
     reply = protocol.format_reply(run_pack_command(name, command, edit flashes))
   }
 }
 
-// Returns none if the pack has something to be sent first. Fails with `:idle` once a line is
+// Returns none if it may be time to send something first. Fails with `:idle` once a line is
 // overdue.
-fn read_pack_line(edit connection: Connection, pack: Name, due: MonotonicTime) -> List<u8>?
-    fails EndReason {
+fn read_pack_line(
+  edit connection: Connection,
+  pack: Name,
+  due: MonotonicTime,
+  is_behind: Bool,
+) -> List<u8>? fails EndReason {
   time_left = due - Clock.monotonic()
   if time_left < last_look { return read_late_line(edit connection) }
-  tasks.limit_waits(time_left, () => {
-    connection.read_line_or(max_line_size, roster.output_added(pack), () => Roster.has_output(pack))
+  tasks.limit_waits(if is_behind { write_retry } else { time_left }, () => {
+    connection.read_line_or(
+      max_line_size,
+      roster.output_added(pack),
+      () => not is_behind and Roster.has_output(pack),
+    )
   }) catch :idle {
-    read_late_line(edit connection)
+    none
   }
 }
 
@@ -146,11 +176,6 @@ fn read_line(edit connection: Connection, timeout: Duration) -> List<u8> fails E
 // If the station was held up, a wait can time out though its line arrived in time.
 fn read_late_line(edit connection: Connection) -> List<u8> fails EndReason {
   tasks.limit_waits(last_look, () => connection.read_line(max_line_size))
-}
-
-// This limits the whole write, or a pack that read it slowly enough could keep a floor meanwhile.
-fn send(edit connection: Connection, text: Str) fails EndReason {
-  tasks.limit_waits(write_timeout, () => connection.send(text))
 }
 
 fn run_pack_command(pack: Name, command: PackCommand, edit flashes: rate_limit.Bucket) -> Reply
@@ -190,7 +215,7 @@ fn serve_console(edit connection: Connection, director: Str) fails EndReason {
 fn ask_owner(request: Request) -> Reply fails EndReason { owner.ask(request) else fail :draining }
 
 fn say_goodbye(edit connection: Connection, goodbye: Goodbye) fails EndReason {
-  send(edit connection, protocol.format_goodbye(goodbye))
+  connection.send(protocol.format_goodbye(goodbye))
 }
 
 // The listener calls this whenever a connection ends, unless handle_connection returned normally.

@@ -1,5 +1,5 @@
 #!/usr/bin/env python3
-"""Packs that read late or slowly, on real sockets. A scene's clients read all or nothing."""
+"""Packs that read late or slowly, on real sockets."""
 import contextlib
 import os
 import socket
@@ -53,7 +53,7 @@ def sleep_until(moment):
 
 
 def late_reader():
-    """A ping that's sent in time counts, even if a stuck write means that it's read late."""
+    """A ping that's sent in time counts, even if the pack's socket is full."""
     pack = Client("pack ann", "join cams", "talk cams", has_poor_link=True)
     last_line_at = time.monotonic()
     sleep_until(last_line_at + 7)
@@ -73,7 +73,7 @@ def trickling_reader():
     flash("stage", 45)
     console = Client(f"console {TOKEN}")
     while "talking stage bo" in console.run("list"):
-        assert time.monotonic() - last_line_at < 17, "a silent pack kept the floor"
+        assert time.monotonic() - last_line_at < 12, "a silent pack kept the floor"
         with contextlib.suppress(ConnectionResetError):
             pack.socket.recv(1000)
         time.sleep(0.4)
