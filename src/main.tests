@@ -438,6 +438,19 @@ test "a pack that flashes too fast is refused, but can still release" {
   })
 }
 
+test "a pack that reconnects doesn't get a new burst of flashes" {
+  with_station(() => {
+    connect("bo", ["stage"])
+    for _ in 0..2 {
+      _ = send("ann", "pack ann\njoin stage\n" + "flash stage\n".repeat(100))
+      close("ann")
+      wait(10ms)
+    }
+
+    expect 100 <= receive("bo").lines().size <= 110  // It earns a few as it reconnects.
+  })
+}
+
 // Flashes a thousand lights of about 50 bytes each, from ten packs that then go away.
 fn flash_thousand(channel: Str) {
   _ = tasks.map_index(10, index => {
