@@ -451,6 +451,40 @@ test "a pack that reconnects doesn't get a new burst of flashes" {
   })
 }
 
+type Party = stage | cams
+type Antic = nothing | rejoin | reconnect | rest
+
+test "whatever a pack does, others see at most 100 of its lights and 20 more a second" (
+  rounds: [(Antic, Party); 4],
+) {
+  with_station(() => {
+    connect("bo", ["stage", "cams"])
+    connect("ann", ["stage", "cams"])
+    started_at = checkpoint().at
+    var pressed = 0, seen = 0
+    for (antic, party) in rounds {
+      match antic {
+        :nothing => {}
+        :rejoin => _ = send("ann", "leave {party}\njoin {party}\n")
+        :reconnect => {
+          close("ann")
+          wait(100ms)
+          _ = send("ann", "pack ann\njoin stage\njoin cams\n")
+        }
+        :rest => wait(2s)
+      }
+
+      _ = send("ann", "flash {party}\n".repeat(80))
+      pressed += 80
+      seen += send("bo", "ping\n").count("light ")
+      expect min(pressed, 100) <= seen <= 100 + 20 * (checkpoint().at - started_at) / 1000
+    }
+
+    // It hasn't used up anyone else's.
+    expect not send("bo", "flash stage\n".repeat(100)).contains("error")
+  })
+}
+
 // Flashes a thousand lights of about 50 bytes each, from ten packs that then go away.
 fn flash_thousand(channel: Str) {
   _ = tasks.map_index(10, index => {
