@@ -4,7 +4,7 @@
 - **Who holds the patch?** SPEC.md says that a pack "joins the channels it's patched to". Here the pack knows its patch, and needs no password, so anyone who can reach the station can join any channel. Only the console needs a token.
 - **May a pack talk on several channels at once?** SPEC.md has it press talk on "one of them", but also free "every floor it held". Here it may, and one release ends them all.
 - **Does forcing the talkers off also empty the queue?** Here it doesn't. Those who were waiting get the floor, in order.
-- **Should the limit on flashes outlast a connection?** Here it doesn't, so a client that keeps reconnecting can flash without limit, and get members on slow links dropped as `too_slow`. That strains rule 7. But names are free to choose, and a limit for a whole channel would let that client use up everyone's flashes.
+- **Should flashes also be limited for each address?** Here the limit is for each name, and names are free to choose. So a client that keeps taking new names can flash without limit, and get members on slow links dropped as `too_slow`. That strains rule 7. A limit for an address would stop it, but packs behind one gateway would have to share that. Passwords for packs would stop it too.
 
 ## What must always hold
 1. No channel ever has more talkers than its limit.
@@ -23,7 +23,7 @@
 - A pack that joins isn't sent earlier lights.
 - A pack that moves up several places before it can be told is sent only the latest.
 - The console sees the latest light of each of the last 100 packs to flash on a channel, even those that have gone.
-- A connection may flash 20 times a second, in bursts of up to 100. More get `too_fast`, and nobody sees them. A flash that's refused for another reason counts too.
+- A pack may flash 20 times a second, in bursts of up to 100, on all its channels together. Reconnecting doesn't start that again. More get `too_fast`, and nobody sees them. A flash that's refused for another reason counts too.
 - A pack is dropped as `too_slow` once 256 KB of notices are waiting behind those that are being sent, or if it sends a command while 256 KB are still being sent. So it never sees a gap in the lights.
 - A pack or a console is dropped, with no `bye`, if its socket is full and takes nothing for 5 seconds. Until then, a pack's commands are still carried out at once.
 - When a pack's connection ends, it leaves its channels first, and then has 5 seconds to read what was being sent.

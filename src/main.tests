@@ -485,10 +485,11 @@ test "whatever a pack does, others see at most 100 of its lights and 20 more a s
   })
 }
 
-// Flashes a thousand lights of about 50 bytes each, from ten packs that then go away.
+// Flashes a thousand lights of about 50 bytes each, from ten new packs that then go away.
 fn flash_thousand(channel: Str) {
+  first = checkpoint().at * 10
   _ = tasks.map_index(10, index => {
-    pack = "flasher-{index.zero_pad(24)}"
+    pack = "flasher-{(first + index).zero_pad(24)}"
     _ = send(pack, "pack {pack}\njoin {channel}\n" + "flash {channel}\n".repeat(100))
     close(pack)
   })

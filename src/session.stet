@@ -1,10 +1,10 @@
 // Handles one connection: it reads each line, passes it to the owner, and sends the reply.
 import net
-import rate_limit
 import tasks
 import server/auth_throttle
 import server/config
 import server/listener { Connection, EndReason }
+import server/rate
 import ./downlink { Downlink, write_timeout }
 import ./name { Name }
 import ./outbox
@@ -21,8 +21,8 @@ const last_look = 100ms   // to read a line that arrived in time, while the stat
 const write_retry = 50ms  // how often a full socket is tried again
 
 // Every member is sent each flash, so without a limit, one stuck button could overflow their
-// outboxes.
-const flash_rate = rate_limit.BucketLimit { n: 20, per: 1s, burst: 100 }
+// outboxes. It goes by the pack's name, so it outlasts a connection.
+const flash_rate = rate.Rate { name: "flashes", n: 20, per: 1s, burst: 100 }
 
 pub const options: listener.Options = listener.Options {
   idle_timeout: pack_idle_timeout,
@@ -122,7 +122,6 @@ fn serve_pack(edit connection: Connection, edit downlink: Downlink, name: Name) 
 
   pack = SignedInPack { name }
   connection.idle_timeout = forever  // line_due takes its place.
-  var flashes = rate_limit.Bucket.full(flash_rate, Clock.monotonic())
   var reply = protocol.format_reply(:ok)
   var line_due = Clock.monotonic() + pack_idle_timeout
   loop {
@@ -141,7 +140,7 @@ fn serve_pack(edit connection: Connection, edit downlink: Downlink, name: Name) 
 
     // The client may be speaking some other protocol, so nothing after a bad line is run.
     command = protocol.parse_pack_command(line) else return :bad_command
-    reply = protocol.format_reply(run_pack_command(name, command, edit flashes))
+    reply = protocol.format_reply(run_pack_command(name, command))
   }
 }
 
@@ -178,12 +177,9 @@ fn read_late_line(edit connection: Connection) -> List<u8> fails EndReason {
   tasks.limit_waits(last_look, () => connection.read_line(max_line_size))
 }
 
-fn run_pack_command(pack: Name, command: PackCommand, edit flashes: rate_limit.Bucket) -> Reply
-    fails EndReason {
+fn run_pack_command(pack: Name, command: PackCommand) -> Reply fails EndReason {
   :action(action) = command else return :ok
-  if action is :flash(_) and flashes.try_take(flash_rate, Clock.monotonic()) is :wait(_) {
-    return :refused(:too_fast)
-  }
+  if action is :flash(_) and not rate.spend(flash_rate, pack, 1) { return :refused(:too_fast) }
 
   ask_owner(:pack(pack, action))
 }
