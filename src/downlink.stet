@@ -49,6 +49,9 @@ pub fn Downlink.send_what_fits(edit self) fails EndReason {
 
 // Waits for the socket to take the rest, once the pack is off its channels.
 pub fn Downlink.finish(take self) fails EndReason {
+  claim before Net.write(socket, bytes) { socket == @socket and bytes == @unsent }
+  claim if succeeds and @is_behind() { Net.write returned :sent }
+
   if not @is_behind() { return }
   if tasks.limit_waits(write_timeout, () => Net.write(@socket, @unsent)) is not :sent {
     fail :aborted

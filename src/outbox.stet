@@ -50,9 +50,10 @@ pub fn Outbox.has_news(self) -> Bool {
 }
 
 pub fn Outbox.add(edit self, notice: Notice) {
-  // A notice goes after the earlier ones, and is only lost if there's no room for it.
+  // A notice goes after the earlier ones, and is only lost if it wouldn't fit in README.md's 256
+  // KB.
   claim @has_overflowed
-    == (old @has_overflowed or old @lines.size + line_for(notice).size > max_size)
+    == (old @has_overflowed or old @lines.size + line_for(notice).size > 256 * 1024)
   claim if not @has_overflowed {
     @lines.bytes == (old @lines).bytes + line_for(notice) and every channel: Name {
       @places.get(channel) == place_after((old @places).get(channel), channel, notice)

@@ -71,5 +71,8 @@ fn deliver(edit station: Station, notices: [Notice]) {
 
 // Returns none if the caller is canceled or the owner has stopped, as in a shutdown.
 pub fn ask(request: Request) -> Reply? {
+  claim before mailbox.call<Request, Reply>(_, sent, _) { sent == request }
+  claim mailbox.call.calls.size == 1
+
   mailbox.call(Requests, request) catch _ { none }
 }

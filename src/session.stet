@@ -38,9 +38,12 @@ pub fn handle_connection(edit connection: Connection, tokens: config.Tokens) fai
     if request is :console(_) { auth_throttle.verify_token_text returned :valid(_) }
   }
 
-  // Nor can a connection go around the owner.
+  // Nor can a connection go around the owner, or around the claims below.
   claim never uses owner.Requests except [owner.ask]
+  claim never uses ask_owner except [serve_pack, serve_console]
+  claim never uses Roster except [serve_pack]
   claim never uses Roster.post
+  claim never uses Roster.sign_out except [disconnect]
 
   connection.mark_idle()
   match protocol.parse_greeting(read_line(edit connection, pack_idle_timeout)) {
@@ -208,7 +211,11 @@ fn serve_console(edit connection: Connection, director: Str) fails EndReason {
   }
 }
 
-fn ask_owner(request: Request) -> Reply fails EndReason { owner.ask(request) else fail :draining }
+fn ask_owner(request: Request) -> Reply fails EndReason {
+  claim before owner.ask(asked) { asked == request }
+
+  owner.ask(request) else fail :draining
+}
 
 fn say_goodbye(edit connection: Connection, goodbye: Goodbye) fails EndReason {
   connection.send(protocol.format_goodbye(goodbye))
