@@ -15,6 +15,7 @@ import ./roster { Packs, Roster, SignIn }
 const token = "5f0c1d7e9a4b2c68d3e1f70a9b8c4d52"
 const limits: List<(Text, Int)> = [("stage", 2), ("cams", 1)]
 const packs: List<Text> = ["ann", "bo", "cy", "di", "ed"]
+const faulty_pack = "fay"  // Its connection panics when it gets a floor.
 
 // A pack that's pressing talk, and what it was last told.
 data Press { pack: Name, channel: Name, standing: Standing }
@@ -37,7 +38,11 @@ Witness is Roster {
     @real.sign_out(pack)
   }
 
-  fn has_output(self, pack: Name) -> Bool { @real.has_output(pack) }
+  fn has_output(self, pack: Name) -> Bool {
+    is_called_up = @presses.any(press => press.pack == pack and press.standing == :talking)
+    if pack == faulty_pack and is_called_up { panic("a planted bug") }
+    @real.has_output(pack)
+  }
 
   fn take_output(edit self, pack: Name) -> Text? { @real.take_output(pack) }
 
@@ -128,10 +133,14 @@ fn run_station() -> u8 {
   0
 }
 
-fn run_show(cast: [Text], moves: [Str]) {
+fn with_station(scene: fn()) {
   channels = limits.map(((channel, limit)) => "{channel}:{limit}")
   settings = ["CONSOLE_TOKENS=dee:{token}", "--listen", "127.0.0.1:8090", channels[0], channels[1]]
-  scenarios.run(run_station, settings: settings, () => {
+  scenarios.run(run_station, settings: settings, scene)
+}
+
+fn run_show(cast: [Text], moves: [Str]) {
+  with_station(() => {
     links = always(
       () => is_within_limits() and is_in_press_order() and Roster.are_lights_in_order,
       () => {
@@ -170,4 +179,16 @@ test "members see every light in order as packs come and go, and nobody else see
     "flash stage\nleave stage\njoin cams\nflash cams\n",
     "leave stage\njoin stage\nflash stage\n",
   ])
+}
+
+test "a pack whose connection panics gives up its floor and its name" {
+  sim.allow_panics(1)
+  with_station(() => {
+    for pack in ["ann", faulty_pack, "bo"] { send(pack, "pack {pack}\njoin cams\ntalk cams\n") }
+    send("ann", "release\n")
+    expect write_bytes(faulty_pack, "", 200ms).is_closed()
+    expect write_bytes("bo", "", 200ms).bytes().ends_with("talking cams\n")
+    expect write_bytes("again", "pack {faulty_pack}\ntalk cams\n", 200ms).bytes()
+      == "ok\nerror not_member\n".bytes
+  })
 }
