@@ -1,9 +1,11 @@
 #!/usr/bin/env python3
-"""Packs that read late or slowly, on real sockets."""
+"""Packs that read late or slowly, on real sockets, and on machines with little room."""
 import contextlib
 import os
+import resource
 import socket
 import subprocess
+import tempfile
 import time
 
 PORT = int(os.environ["PORT"])
@@ -79,21 +81,63 @@ def trickling_reader():
         time.sleep(0.4)
 
 
+def crowd():
+    """As many packs as are let in stop reading. The console still gets in, and nothing is left."""
+    packs = []
+    while True:
+        pack = Client(has_poor_link=True)
+        pack.send(f"pack pack-{len(packs)}")
+        if (answer := pack.reader.readline()) != "ok\n":
+            break
+        pack.run("join cams", "talk cams")
+        packs.append(pack)
+    assert answer == "bye station_full\n" and len(packs) >= 30, (answer, len(packs))
+    console = Client(f"console {TOKEN}")
+
+    for _ in range(10):  # This makes room for those that flash.
+        packs.pop().close()
+    time.sleep(0.2)
+    flash("cams", 70)
+
+    for pack in packs:
+        pack.close()
+    deadline = time.monotonic() + 20
+    while any(line.startswith("talking") for line in console.run("list")):
+        assert time.monotonic() < deadline, "a pack that's gone kept the floor"
+        time.sleep(0.1)
+
+
+def limit_files(count):
+    resource.setrlimit(resource.RLIMIT_NOFILE, (count, count))
+
+
 @contextlib.contextmanager
-def station(*channels):
-    process = subprocess.Popen(
-        [os.environ["PROGRAM"], "--listen", f"127.0.0.1:{PORT}", *channels],
-        env={**os.environ, "CONSOLE_TOKENS": f"director:{TOKEN}"},
-        stdout=subprocess.PIPE,
-    )
-    try:
-        assert process.stdout.readline().startswith(b"listening on")
-        yield
-    finally:
-        process.kill()
-        process.wait()
+def station(*channels, memory="2G", files=2048):
+    with tempfile.TemporaryFile("w+") as log:
+        process = subprocess.Popen(
+            [os.environ["PROGRAM"], "--listen", f"127.0.0.1:{PORT}", *channels],
+            env={**os.environ, "CONSOLE_TOKENS": f"director:{TOKEN}", "STET_MEMORY": memory},
+            stdout=subprocess.PIPE,
+            stderr=log,
+            preexec_fn=lambda: limit_files(files),
+        )
+        try:
+            assert process.stdout.readline().startswith(b"listening on")
+            yield
+        finally:
+            process.kill()
+            process.wait()
+            log.seek(0)
+            stops = [line for line in log if line.startswith("task stopped")]
+            assert not stops, stops[0]
 
 
+limit_files(2048)
 with station("cams:1", "stage:1"):
     late_reader()
     trickling_reader()
+
+with station("cams:1", memory="256M"):
+    crowd()
+with station("cams:1", files=1024):
+    crowd()
