@@ -81,7 +81,7 @@ def trickling_reader():
         time.sleep(0.4)
 
 
-def crowd():
+def crowd(is_asking):
     """As many packs as are let in stop reading. The console still gets in, and nothing is left."""
     packs = []
     while True:
@@ -97,6 +97,11 @@ def crowd():
     for _ in range(10):  # This makes room for those that flash.
         packs.pop().close()
     time.sleep(0.2)
+    if is_asking:  # Unread replies and unread notices are kept in different places.
+        flash("cams", 45)
+        for pack in packs:
+            with contextlib.suppress(ConnectionError):
+                pack.send("ping")
     flash("cams", 70)
 
     for pack in packs:
@@ -137,7 +142,7 @@ with station("cams:1", "stage:1"):
     late_reader()
     trickling_reader()
 
-with station("cams:1", memory="256M"):
-    crowd()
-with station("cams:1", files=1024):
-    crowd()
+for limits in [{"memory": "64M"}, {"memory": "256M"}, {"files": 256}, {"files": 1024}, {}]:
+    for is_asking in (False, True):
+        with station("cams:1", **limits):
+            crowd(is_asking)
