@@ -28,6 +28,6 @@
 - A pack or a console is dropped, with no `bye`, if its socket is full and takes nothing for 5 seconds. Until then, a pack's commands are still carried out at once.
 - When a pack's connection ends, it leaves its channels first, and then has 5 seconds to read what was being sent.
 - A console has 10 minutes to send each line, and a new connection has 10 seconds to send its first. As for a pack, part of a line buys no time. A line that arrives in time counts, even if the station is held up.
-- There's room for 1,000 packs, and consoles don't count toward that.
+- There's room for 1,000 packs, and consoles don't count toward that. A small machine takes only as many as could all fall behind at once, about 150 for each 256 MB, and keeps an eighth of its connections for consoles and newcomers.
 - A line may have 256 bytes, and end in LF or CR LF. A longer or blank one is a `bad_command`.
 - CONSOLE_TOKENS is required, and may hold several NAME:TOKEN pairs, with commas between them. Wrong tokens lead to `try_later` only from a public address, so use long, random ones.

@@ -10,6 +10,8 @@ Name each channel and its talker limit, and give the console a token.
 
 Nothing is saved. Packs have no password and nothing is encrypted, so keep the station on the show's own network.
 
+It takes 1,000 packs if it has 2 GB of memory and 2,048 file descriptors. If it has room for fewer, it says how many as it starts.
+
 ## The protocol
 Both sides send lines of words. Each command gets `ok`, `error REASON` or `bye REASON`, after any notices that it caused. This is a pack that finds the channel full, and then gets the floor:
 

@@ -6,15 +6,16 @@ import ./channel { Notice }
 import ./name { Name }
 import ./outbox { Outbox, line_for, max_size, place_after }
 
-const max_packs = 1000  // The listener has room for more, so a console can still connect.
+pub const max_packs = 1000
 const notice_added = tasks.Notify.new()
 
 pub shared port Roster = Packs { sign_in, sign_out, post, has_output, take_output }
 
 pub type SignIn = accepted | name_taken | full
 
-pub type Packs { pub readonly outboxes: Map<Name, Outbox> = Map() }
-  claim @outboxes.size <= max_packs
+pub type Packs { pub readonly room: Size, pub readonly outboxes: Map<Name, Outbox> = Map() }
+  claim @outboxes.size <= @room
+  claim every method { @room == old @room }
 
 spec fn only_changes(pack: Name, before: Packs, after: Packs) -> Bool {
   every other: Name {
@@ -47,14 +48,14 @@ spec fn is_posted(pack: Name, notices: [Notice], before: Outbox, after: Outbox) 
   }
 }
 
-pub fn new() -> Packs { Packs {} }
+pub fn new(room: Size = max_packs) -> Packs { Packs { room } }
 
 // This is woken when the pack has something new to be sent.
 pub fn output_added(pack: Name) -> tasks.Notify { notice_added.derive_from_text(pack) }
 
 pub fn Packs.sign_in(edit self, pack: Name) -> SignIn {
   claim (result is :name_taken) == (old @outboxes).has(pack)
-  claim (result is :accepted) == (not (old @outboxes).has(pack) and old @outboxes.size < max_packs)
+  claim (result is :accepted) == (not (old @outboxes).has(pack) and old @outboxes.size < @room)
 
   // A pack inherits nothing from an earlier one of its name, and can't disturb one that's here.
   claim if result is :accepted {
@@ -64,7 +65,7 @@ pub fn Packs.sign_in(edit self, pack: Name) -> SignIn {
   }
 
   if @outboxes.has(pack) { return :name_taken }
-  if @outboxes.size >= max_packs { return :full }
+  if @outboxes.size >= @room { return :full }
   @outboxes[pack] = Outbox()
   :accepted
 }

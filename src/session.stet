@@ -28,7 +28,13 @@ pub const options: listener.Options = listener.Options {
   idle_timeout: pack_idle_timeout,
   write_timeout,
   files_per_connection: 0,
+  memory_per_connection: 3 * outbox.max_size,  // a full outbox, and two more in its Downlink
   shutdown_timeout: 4s,
+}
+
+// An eighth of the connections that fit on this machine are kept for consoles and newcomers.
+pub fn room_for_packs() -> Size {
+  (options.effective_max_connections() / 8 * 7).clamp(0, roster.max_packs)
 }
 
 pub fn handle_connection(edit connection: Connection, tokens: config.Tokens) fails EndReason {
