@@ -1,0 +1,73 @@
+"""The built station, and a plain client for it."""
+import contextlib
+import os
+import resource
+import socket
+import subprocess
+import tempfile
+
+PORT = int(os.environ["PORT"])
+TOKEN = os.urandom(16).hex()
+
+
+class Client:
+    def __init__(self, *commands, has_poor_link=False):
+        self.socket = socket.socket()
+        self.socket.settimeout(30)
+        if has_poor_link:  # Small buffers, so that a write to it soon has to wait.
+            self.socket.setsockopt(socket.SOL_SOCKET, socket.SO_RCVBUF, 2048)
+            self.socket.setsockopt(socket.IPPROTO_TCP, socket.TCP_MAXSEG, 536)
+        self.socket.connect(("127.0.0.1", PORT))
+        self.reader = self.socket.makefile()
+        self.run(*commands)
+
+    def send(self, *commands):
+        self.socket.sendall("".join(f"{command}\n" for command in commands).encode())
+
+    def read_to_ok(self):
+        lines = []
+        while (line := self.reader.readline().strip()) != "ok":
+            assert line and not line.startswith(("error", "bye")), f"the station said {line!r}"
+            lines.append(line)
+        return lines
+
+    def run(self, *commands):
+        self.send(*commands)
+        return [line for _ in commands for line in self.read_to_ok()]
+
+    def close(self):
+        self.reader.close()
+        self.socket.close()
+
+
+def flash(channel, hundreds):
+    """Flashes lights of about 50 bytes each, from packs that then go away."""
+    for _ in range(hundreds):
+        pack = Client(f"pack {os.urandom(16).hex()}", f"join {channel}")
+        pack.run(*[f"flash {channel}"] * 100)
+        pack.close()
+
+
+def limit_files(count):
+    resource.setrlimit(resource.RLIMIT_NOFILE, (count, count))
+
+
+@contextlib.contextmanager
+def station(*channels, memory="2G", files=2048):
+    with tempfile.TemporaryFile("w+") as log:
+        process = subprocess.Popen(
+            [os.environ["PROGRAM"], "--listen", f"127.0.0.1:{PORT}", *channels],
+            env={**os.environ, "CONSOLE_TOKENS": f"director:{TOKEN}", "STET_MEMORY": memory},
+            stdout=subprocess.PIPE,
+            stderr=log,
+            preexec_fn=lambda: limit_files(files),
+        )
+        try:
+            assert process.stdout.readline().startswith(b"listening on")
+            yield
+        finally:
+            process.kill()
+            process.wait()
+            log.seek(0)
+            stops = [line for line in log if line.startswith("task stopped")]
+            assert not stops, stops[0]
