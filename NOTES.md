@@ -5,6 +5,7 @@
 - **May a pack talk on several channels at once?** SPEC.md has it press talk on "one of them", but also free "every floor it held". Here it may, and one release ends them all.
 - **Does forcing the talkers off also empty the queue?** Here it doesn't. Those who were waiting get the floor, in order.
 - **Should flashes also be limited for each address?** Here the limit is for each name, and names are free to choose. So a client that keeps taking new names can flash without limit, and get members on slow links dropped as `too_slow`. That strains rule 7. A limit for an address would stop it, but packs behind one gateway would have to share that. Passwords for packs would stop it too.
+- **Should a short console token be refused?** Here one under 16 bytes only gets a warning, and wrong tokens lead to `try_later` only from a public address. On the show's own network a client can try over 20,000 a second, so rule 6 holds only with a long, random token.
 
 ## What must always hold
 1. No channel ever has more talkers than its limit.
@@ -30,4 +31,4 @@
 - A console has 10 minutes to send each line, and a new connection has 10 seconds to send its first. As for a pack, part of a line buys no time. A line that arrives in time counts, even if the station is held up.
 - There's room for 1,000 packs, and consoles don't count toward that. A small machine takes only as many as could all fall behind at once, about 150 for each 256 MB, and keeps an eighth of its connections for consoles and newcomers.
 - A line may have 256 bytes, and end in LF or CR LF. A longer or blank one is a `bad_command`.
-- CONSOLE_TOKENS is required, and may hold several NAME:TOKEN pairs, with commas between them. Wrong tokens lead to `try_later` only from a public address, so use long, random ones.
+- CONSOLE_TOKENS is required, and may hold several NAME:TOKEN pairs, with commas between them. A token with a space in it, or of over 248 bytes, can't be used to sign in.

@@ -70,17 +70,17 @@ The proofs follow a request from the moment that it has been read, until its not
 **Floors and queues**
 - A channel never has more talkers than its limit, and nobody waits while a floor is free.
 - A new press goes to the back, and nobody ever overtakes a pack that's talking or waiting. A cut removes just the talkers.
-- A release or a disconnect takes the pack off every floor and queue. Nothing that a pack asks for takes another off a floor, a queue or a channel.
+- A release or a disconnect takes the pack off every floor and queue. Nothing that a pack asks for takes another off a floor, a queue or a channel, unless its notices overflow that pack's outbox (see below).
 - A pack is a member from when it joins until it leaves or disconnects. Only members talk, wait or flash.
 - A request that names a channel changes no other channel's members, talkers, queue or light numbers.
 - Apart from `too_fast`, a request is refused just when there's no such channel, or a pack that isn't a member presses or flashes. Then nothing changes, and no other pack is told.
 - The console's list has each channel's true talkers and queue.
 
 **Notices and lights**
-- Every notice is true when it's made, and is for a pack that was a member of that channel. There's one for each pack that presses talk, or whose floor or place changes.
+- Every notice is true when it's made, and is for a pack that was a member of that channel. There's at least one for each pack that presses talk, or whose floor or place changes. That there are no needless ones is only tested.
 - A flash adds its light once to each member's outbox, after what's already there, with the channel's next number. It leaves every other pack's outbox as it was, and nothing else makes a light.
 - An outbox gets all of its pack's notices and no others. It gives them out once and in order, except that only the latest place in each queue is kept, and goes last.
-- A notice is lost only if the outbox would pass 256 KB. That pack then gets no later ones, and is taken off its channels as if it had disconnected, before the next request. The others are told how that moves them.
+- An outbox loses notices only if it would pass 256 KB. That pack then gets no later ones, and is taken off its channels as if it had disconnected, before the next request. The others are told how that moves them.
 
 **Connections**
 - A name has one holder at a time, who starts with an empty outbox.
@@ -90,12 +90,13 @@ The proofs follow a request from the moment that it has been read, until its not
 - The task that holds the channels never uses a socket.
 
 ### Where the proofs stop
-They rely on Stet's libraries to pass requests on in the order that they arrive, to check a token, and to write bytes to a socket. Disconnecting a pack after a panic is left to a Stet cleanup, and is neither proved nor tested here. These are only tested:
+They rely on Stet's libraries to pass requests on in the order that they arrive, to check a token, and to write bytes to a socket. These are only tested:
 - reading the options and the commands, and the wording of replies and of the console's list
-- that a connection passes on each command, and wakes to send a notice
-- noticing that a pack is gone, and every time limit
+- that a connection passes on each command as it arrives, wakes to send a notice, and goes on until all is sent
+- noticing that a pack is gone, disconnecting it after a panic, and every time limit
+- the limit on unread replies, and how many packs fit on a machine
 - the limit on how fast a pack may flash, and the list of who flashed
 
-The tests compare the station with a plain model. Simulated shows check the limit, the queue order and the order of the lights at every step, and then that each pack heard every light that it should have, in order, and no others. Scripts run the built program with 1,000 packs on 16 channels, and with packs that read late or slowly.
+The tests compare the station with a plain model. Simulated shows check the limit, the queue order and the order of the lights at every step, and then that each pack heard every light that it should have, in order, and no others. Other scenes hold the station up, or leave a pack far behind. Scripts run the built program with 1,000 packs on 16 channels, with packs that read late or slowly, and with little memory or few files.
 
 That a pack is signed in whenever it's sent something is checked at run time.
