@@ -1,10 +1,6 @@
 # Notes
 
 ## Open questions
-- **Who holds the patch?** SPEC.md says that a pack "joins the channels it's patched to". Here the pack knows its patch, and needs no password, so anyone who can reach the station can join any channel. Only the console needs a token.
-- **May a pack talk on several channels at once?** SPEC.md has it press talk on "one of them", but also free "every floor it held". Here it may, and one release ends them all.
-- **Does forcing the talkers off also empty the queue?** Here it doesn't. Those who were waiting get the floor, in order.
-- **Should flashes also be limited for each address?** Here the limit is for each name, and names are free to choose. So a client that keeps taking new names can flash without limit, and get members on slow links dropped as `too_slow`. That strains rule 7. A limit for an address would stop it, but packs behind one gateway would have to share that. Passwords for packs would stop it too.
 - **Should a short console token be refused?** Here one under 16 bytes only gets a warning, and wrong tokens lead to `try_later` only from a public address. On the show's own network a client can try over 20,000 a second, so rule 6 holds only with a long, random token.
 
 ## What must always hold
@@ -14,9 +10,13 @@
 4. Every member of a channel sees its call lights in the order they arrived, with none missing.
 5. A pack that isn't a member of a channel never talks on it or sees its lights.
 6. Only the director's console can list the channels or force talkers off.
-7. A pack that's dead, slow or misbehaving doesn't hold up the others.
+7. A pack that's dead, slow or misbehaving doesn't hold up the others. The exception is a client that keeps taking new names, as README.md says.
+8. Nobody is forced off a channel unless a console asked to cut that channel.
 
 ## Other rules
+- Packs choose their own channels, and have no password.
+- A pack may talk on several channels, and one release ends them all.
+- A cut leaves the queue, which moves up.
 - A name belongs to one connection. A pack that reconnects gets `name_taken` until its old connection has closed or timed out, and then starts with no channels.
 - Names are case-sensitive.
 - Joining twice, or leaving or releasing with nothing to give up, is `ok`. Pressing talk again keeps the pack's place, and tells it again.
@@ -25,6 +25,7 @@
 - A pack that moves up several places before it can be told is sent only the latest.
 - The console sees the latest light of each of the last 100 packs to flash on a channel, even those that have gone.
 - A pack may flash 20 times a second, in bursts of up to 100, on all its channels together. Reconnecting doesn't start that again. More get `too_fast`, and nobody sees them. A flash that's refused for another reason counts too.
+- Flashes are limited by name, and not by address, since packs behind one gateway mustn't use up each other's.
 - A pack is dropped as `too_slow` once 256 KB of notices are waiting behind those that are being sent, or if it sends a command while 256 KB are still being sent. So it never sees a gap in the lights.
 - A pack or a console is dropped, with no `bye`, if its socket is full and takes nothing for 5 seconds. Until then, a pack's commands are still carried out at once.
 - When a pack's connection ends, it leaves its channels first, and then has 5 seconds to read what was being sent.

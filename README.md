@@ -8,7 +8,7 @@ Name each channel and its talker limit, and give the console a token.
     export CONSOLE_TOKENS=director:$(openssl rand -hex 16)
     tmp/main --listen 127.0.0.1:7000 stage:2 cams:1
 
-Nothing is saved. Packs have no password and nothing is encrypted, so keep the station on the show's own network.
+Nothing is saved. Packs have no password and nothing is encrypted, so keep the station on the show's own network. A client that keeps taking new names can flood a channel with lights, which gets members on slow links dropped, or fill every seat, so that no other pack gets in.
 
 It takes 1,000 packs if it has 2 GB of memory and 2,048 file descriptors. If it has room for fewer, it says how many as it starts.
 
