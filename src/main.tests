@@ -1,9 +1,11 @@
 // These tests run the real main on a simulated network and clock.
 import net
+import shlex
 import sim
 import tasks
 import server/scenarios {
-  checkpoint, close, main_host, run_command, send_sigterm, wait, write_bytes,
+  HostProcess, checkpoint, close, main_host, run_command, send_sigterm, start_command, wait,
+  write_bytes,
 }
 
 with scenarios
@@ -290,6 +292,43 @@ test "the station doesn't start without a console token" {
     result = run_command("--listen 127.0.0.1:8090 stage:2")
     expect result.exit_code == 2 and result.stderr.contains("CONSOLE_TOKENS")
   })
+}
+
+fn start_with_tokens(value: Str) -> HostProcess {
+  start_command("CONSOLE_TOKENS={shlex.quote(value)} --listen 127.0.0.1:8090 stage:1 cams:1")
+}
+
+// All that's printed is compared, so no token or name can be in it.
+fn expect_blamed(value: Str, pair: Int) {
+  scenarios.run(main, autostart: false, () => {
+    station = start_with_tokens(value)
+    expect station.wait_for_exit(1s) == 2
+    expect station.stdout() == ""
+    expect station.stderr()
+      == "error: CONSOLE_TOKENS: a token has 16 to 248 bytes, and no space. Pair {pair} breaks that\n"
+  })
+}
+
+fn expect_accepted(value: Str, tokens: [Text]) {
+  scenarios.run(main, autostart: false, () => {
+    station = start_with_tokens(value)
+    expect station.wait_for_exit(1s) is none
+    for given in tokens {
+      for ending in ["\n", "\r\n"] {
+        expect send("console", "console {given}{ending}") == "ok\n"
+        close("console")
+      }
+    }
+  })
+}
+
+test "the station doesn't start with a token that can't sign in" {
+  expect_blamed("director:{each("break a leg on opening night", "k".repeat(249))}", 1)
+}
+
+test "a token of 16 or of 248 bytes signs in" {
+  given = "k".repeat(each(16, 248))
+  expect_accepted("director:{given}", [given])
 }
 
 test "a silent pack loses the floor after ten seconds, whatever it's being sent" {
