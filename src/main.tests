@@ -1,4 +1,5 @@
 // These tests run the real main on a simulated network and clock.
+import json
 import net
 import shlex
 import sim
@@ -313,13 +314,15 @@ fn expect_accepted(value: Str, tokens: [Text]) {
   scenarios.run(main, autostart: false, () => {
     station = start_with_tokens(value)
     expect station.wait_for_exit(1s) is none
-    for given in tokens {
-      for ending in ["\n", "\r\n"] {
-        expect send("console", "console {given}{ending}") == "ok\n"
-        close("console")
-      }
-    }
+    for given in tokens { expect_signs_in(given) }
   })
+}
+
+fn expect_signs_in(given: Str) {
+  for ending in ["\n", "\r\n"] {
+    expect send("console", "console {given}{ending}") == "ok\n"
+    close("console")
+  }
 }
 
 test "the station doesn't start with a token that can't sign in" {
@@ -329,6 +332,64 @@ test "the station doesn't start with a token that can't sign in" {
 test "a token of 16 or of 248 bytes signs in" {
   given = "k".repeat(each(16, 248))
   expect_accepted("director:{given}", [given])
+}
+
+// The two ways to write CONSOLE_TOKENS.
+type Form = commas | object
+
+fn Form.write(self, tokens: [Text]) -> Text {
+  match self {
+    :commas => tokens.map(given => "dee:{given}").join(",")
+    :object => " \{{tokens.map(given => "{json.quote(given)}: \"dee\"").join(", ")}}"
+  }
+}
+
+test "whatever character a token has, it signs in or the station doesn't start" {
+  given = "{"k".repeat(each(0, 16))}{Char(u8(each(1..=160)))}{"k".repeat(16)}"
+  scenarios.run(main, autostart: false, () => {
+    station = start_with_tokens(each(Form.all).write([given]))
+    match station.wait_for_exit(1s) {
+      some(code) => expect code == 2
+      none => expect_signs_in(given)
+    }
+  })
+}
+
+// Some take several bytes, and the last is spelled differently in a setting's text.
+const letters: List<Text> = ["k", ":", "\\", "}", "é", "\u{a0}", "🎭", "\u{10fe80}"]
+
+type Letter = Int where 0 <= it < letters.size
+type Margin = Int where 0 <= it <= 2
+type Flaw = too_long | space_first | space_inside | space_last
+
+// A token that's near one of the limits on its size.
+data Draft { is_long: Bool, margin: Margin, letter: Letter, flaw: Flaw? }
+
+// It has its pair's number in it, since no two tokens may be the same.
+fn Draft.spell(self, pair: Int) -> Text {
+  size = match @flaw {
+    some(:too_long) => 249 + @margin
+    else => if @is_long { 248 - @margin } else { 16 + @margin }
+  }
+
+  first = if @flaw is some(:space_first) { " " } else { "" }
+  inside = if @flaw is some(:space_inside) { " " } else { "" }
+  last = if @flaw is some(:space_last) { " " } else { "" }
+  start = "{first}{pair}{inside}{letters[@letter]}"
+  start + "k".repeat(size - start.size - last.size) + last
+}
+
+test "every token signs in, or else the first pair that breaks the rule is blamed" (
+  form: Form,
+  first: Draft,
+  others: [Draft?; 2],
+) {
+  drafts = [first] + others.filter_map(draft => draft)
+  tokens = List.filled_by(drafts.size, index => drafts[index].spell(index + 1))
+  match drafts.find_where(draft => draft.flaw is not none) {
+    some(index) => expect_blamed(form.write(tokens), index + 1)
+    none => expect_accepted(form.write(tokens), tokens)
+  }
 }
 
 test "a silent pack loses the floor after ten seconds, whatever it's being sent" {
