@@ -12,6 +12,7 @@
 6. Only the director's console can list the channels or force talkers off.
 7. A pack that's dead, slow or misbehaving doesn't hold up the others. The exception is a client that keeps taking new names, as README.md says.
 8. Nobody is forced off a channel unless a console asked to cut that channel.
+9. Every token that the station starts with can sign in.
 
 ## Other rules
 - Packs choose their own channels, and have no password.
@@ -32,4 +33,5 @@
 - A console has 10 minutes to send each line, and a new connection has 10 seconds to send its first. As for a pack, part of a line buys no time. A line that arrives in time counts, even if the station is held up.
 - There's room for 1,000 packs, and consoles don't count toward that. A small machine takes only as many as could all fall behind at once, about 150 for each 256 MB, and keeps an eighth of its connections for consoles and newcomers.
 - A line may have 256 bytes, and end in LF or CR LF. A longer or blank one is a `bad_command`.
-- CONSOLE_TOKENS is required, and may hold several NAME:TOKEN pairs, with commas between them. A token with a space in it, or of over 248 bytes, can't be used to sign in.
+- CONSOLE_TOKENS is required, and may hold several NAME:TOKEN pairs, with commas between them. It may also be a JSON object, as in `{"TOKEN": "NAME"}`, whose members count as pairs. With `{}`, no console can sign in.
+- A CONSOLE_TOKENS with some other fault, such as a missing colon, a repeated token or a tab, also exits with 2, but no pair is blamed.

@@ -8,7 +8,6 @@ must only panic explicitly
 import cli
 import net
 import tasks
-import server/config
 import server/listener
 import server/mailbox
 import ./channel { Limit }
@@ -17,6 +16,7 @@ import ./owner { Requests }
 import ./roster { Roster }
 import ./session
 import ./station { Station }
+import ./tokens
 
 // A base station for party-line beltpacks. Set CONSOLE_TOKENS to NAME:TOKEN for the console.
 data Options {
@@ -49,13 +49,13 @@ fn parse_station(arguments: [Text]) -> Station fails cli.Error {
 pub fn run() {
   Options { channels, listen: address } = cli.read<Options>("partyline")
   station = parse_station(channels)
-  tokens = config.tokens_from_env("CONSOLE_TOKENS")
+  console_tokens = tokens.from_env()
   has_listened = listener.serve(
     address.host,
     address.port,
     session.options,
     port => Console.line("listening on {address.line_with_port(port)}"),
-    connection => session.handle_connection(edit connection, tokens),
+    connection => session.handle_connection(edit connection, console_tokens),
     session.on_end,
     background: () => owner.run(station),
   )

@@ -334,6 +334,29 @@ test "a token of 16 or of 248 bytes signs in" {
   expect_accepted("director:{given}", [given])
 }
 
+test "tokens that are wrong in some other way are refused, and no pair is blamed" {
+  value = each(
+    "director",
+    "dee:{token},",
+    ":{token}",
+    "dee:{token},eve:{token}",
+    "dee:{token}\tk",
+    "dee:{token}\u{10fe80}",  // The library takes this for a byte that isn't UTF-8.
+    `{"1234": "dee"`,
+  )
+
+  scenarios.run(main, autostart: false, () => {
+    station = start_with_tokens(value)
+    expect station.wait_for_exit(1s) == 2
+    expect station.stderr().starts_with("error: CONSOLE_TOKENS: it has to be name:token pairs")
+  })
+}
+
+test "the rule for tokens doesn't apply to names, and there may be no pairs" {
+  expect_accepted("the director:{token},d:{token}0", [token, "{token}0"])
+  expect_accepted("\{}", [])
+}
+
 // The two ways to write CONSOLE_TOKENS.
 type Form = commas | object
 
@@ -355,8 +378,7 @@ test "whatever character a token has, it signs in or the station doesn't start" 
   })
 }
 
-// Some take several bytes, and the last is spelled differently in a setting's text.
-const letters: List<Text> = ["k", ":", "\\", "}", "é", "\u{a0}", "🎭", "\u{10fe80}"]
+const letters: List<Text> = ["k", ":", "\\", "}", "é", "\u{a0}", "🎭"]
 
 type Letter = Int where 0 <= it < letters.size
 type Margin = Int where 0 <= it <= 2
