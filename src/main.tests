@@ -329,6 +329,18 @@ test "the station doesn't start with a token that can't sign in" {
   expect_blamed("director:{each("break a leg on opening night", "k".repeat(249))}", 1)
 }
 
+test "the station doesn't start with a token that can be guessed" {
+  expect_blamed("director:{each("1234", "k".repeat(15))}", 1)
+  expect_blamed("director:kkkkkkkkkkkkkkkk,deputy:1234", 2)
+  expect_blamed("0123456789abcdef0123456789abcdef:director", 1)  // The two are swapped.
+}
+
+test "a token is all that follows its pair's first colon" {
+  expect_accepted("director:kkkkkkkkkkkkkkkk,deputy:abcdefgh:ijklmnop", [
+    "kkkkkkkkkkkkkkkk", "abcdefgh:ijklmnop",
+  ])
+}
+
 test "a token of 16 or of 248 bytes signs in" {
   given = "k".repeat(each(16, 248))
   expect_accepted("director:{given}", [given])
