@@ -379,6 +379,13 @@ fn Form.write(self, tokens: [Text]) -> Text {
   }
 }
 
+test "no token of under 16 bytes is accepted, wherever it is" {
+  pair = each(1..=3)
+  var given = ["{token}1", "{token}2", "{token}3"]
+  given[pair - 1] = "k".repeat(each(0..16))
+  expect_blamed(each(Form.all).write(given), pair)
+}
+
 test "whatever character a token has, it signs in or the station doesn't start" {
   given = "{"k".repeat(each(0, 16))}{Char(u8(each(1..=160)))}{"k".repeat(16)}"
   scenarios.run(main, autostart: false, () => {
@@ -394,7 +401,7 @@ const letters: List<Text> = ["k", ":", "\\", "}", "é", "\u{a0}", "🎭"]
 
 type Letter = Int where 0 <= it < letters.size
 type Margin = Int where 0 <= it <= 2
-type Flaw = too_long | space_first | space_inside | space_last
+type Flaw = too_short | too_long | space_first | space_inside | space_last
 
 // A token that's near one of the limits on its size.
 data Draft { is_long: Bool, margin: Margin, letter: Letter, flaw: Flaw? }
@@ -402,6 +409,7 @@ data Draft { is_long: Bool, margin: Margin, letter: Letter, flaw: Flaw? }
 // It has its pair's number in it, since no two tokens may be the same.
 fn Draft.spell(self, pair: Int) -> Text {
   size = match @flaw {
+    some(:too_short) => 15 - @margin
     some(:too_long) => 249 + @margin
     else => if @is_long { 248 - @margin } else { 16 + @margin }
   }
