@@ -1,7 +1,7 @@
 # Notes
 
 ## Open questions
-- **Should a short console token be refused?** Here one under 16 bytes only gets a warning, and wrong tokens lead to `try_later` only from a public address. On the show's own network a client can try over 20,000 a second, so rule 6 holds only with a long, random token.
+There are none.
 
 ## What must always hold
 1. No channel ever has more talkers than its limit.
@@ -12,7 +12,7 @@
 6. Only the director's console can list the channels or force talkers off.
 7. A pack that's dead, slow or misbehaving doesn't hold up the others. The exception is a client that keeps taking new names, as README.md says.
 8. Nobody is forced off a channel unless a console asked to cut that channel.
-9. Every token that the station starts with can sign in.
+9. Every token that the station starts with can sign in, and none is under 16 bytes.
 
 ## Other rules
 - Packs choose their own channels, and have no password.
@@ -33,5 +33,5 @@
 - A console has 10 minutes to send each line, and a new connection has 10 seconds to send its first. As for a pack, part of a line buys no time. A line that arrives in time counts, even if the station is held up.
 - There's room for 1,000 packs, and consoles don't count toward that. A small machine takes only as many as could all fall behind at once, about 150 for each 256 MB, and keeps an eighth of its connections for consoles and newcomers.
 - A line may have 256 bytes, and end in LF or CR LF. A longer or blank one is a `bad_command`.
-- CONSOLE_TOKENS is required, and may hold several NAME:TOKEN pairs, with commas between them. It may also be a JSON object, as in `{"TOKEN": "NAME"}`, whose members count as pairs. With `{}`, no console can sign in.
+- CONSOLE_TOKENS is required. It may also be a JSON object, as in `{"TOKEN": "NAME"}`, whose members count as pairs. With `{}`, no console can sign in.
 - A CONSOLE_TOKENS with some other fault, such as a missing colon, a repeated token or a tab, also exits with 2, but no pair is blamed.

@@ -8,6 +8,8 @@ Name each channel and its talker limit, and give the console a token.
     export CONSOLE_TOKENS=director:$(openssl rand -hex 16)
     tmp/main --listen 127.0.0.1:7000 stage:2 cams:1
 
+CONSOLE_TOKENS may hold several NAME:TOKEN pairs, with commas between them. **A token has 16 to 248 bytes, and no space.** If any pair breaks that, the station exits with code 2 before it listens, and says which is the first, counting from 1. It shows no token and no name.
+
 Nothing is saved. Packs have no password and nothing is encrypted, so keep the station on the show's own network. A client that keeps taking new names can flood a channel with lights, which gets members on slow links dropped, or fill every seat, so that no other pack gets in.
 
 It takes 1,000 packs if it has 2 GB of memory and 2,048 file descriptors. If it has room for fewer, it says how many as it starts.
@@ -91,6 +93,7 @@ The proofs follow a request from the moment that it has been read, until its not
 
 ### Where the proofs stop
 They rely on Stet's libraries to pass requests on in the order that they arrive, to check a token, and to write bytes to a socket. These are only tested:
+- the rule for tokens, and that each token that's accepted can sign in
 - reading the options and the commands, and the wording of replies and of the console's list
 - that a connection passes on each command as it arrives, wakes to send a notice, and goes on until all is sent
 - noticing that a pack is gone, disconnecting it after a panic, and every time limit

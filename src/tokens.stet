@@ -1,11 +1,11 @@
-// The console's tokens. The library that holds them accepts some that don't suit a console's line,
-// and keeps only their hashes, so they're checked here first.
+// The console's tokens. The library that holds them accepts some that can be guessed or don't fit
+// in a console's line. It keeps only their hashes, so they're checked here first.
 import json
 import settings
 import server/config
 import ./protocol { max_line_size }
 
-const min_size = 16
+const min_size = 16  // A client can try over 20,000 tokens a second.
 const max_size = max_line_size - "console ".size
 
 pub fn from_env() -> config.Tokens {
@@ -25,7 +25,7 @@ pub fn from_env() -> config.Tokens {
 }
 
 // The library refuses tabs, line breaks and other control characters.
-fn is_allowed(token: [u8]) -> Bool { token.size <= max_size and not token.has(' ') }
+fn is_allowed(token: [u8]) -> Bool { min_size <= token.size <= max_size and not token.has(' ') }
 
 // Each pair's token, from `NAME:TOKEN,…` or `{"TOKEN": "NAME", …}`. What isn't a pair has none, and
 // is left for the library to refuse.
