@@ -18,6 +18,13 @@ import ./session
 import ./station { Station }
 import ./tokens
 
+// The channels hear only the requests that come from a connection, by way of the mailbox.
+claim never uses Requests except [owner.ask, owner.run]
+claim never uses mailbox.call except [owner.ask]
+claim never uses owner.ask except [session.handle_connection]
+claim never uses Station.handle except [owner.answer]
+claim before owner.answer(_, _) inside mailbox.serve { true }
+
 // A base station for party-line beltpacks. Set CONSOLE_TOKENS to NAME:TOKEN for the console.
 data Options {
   channels: List<Text>,  // each channel, and how many may talk on it at once, as in stage:2

@@ -13,10 +13,12 @@ with scenarios
 
 const token = "5f0c1d7e9a4b2c68d3e1f70a9b8c4d52"
 
-fn with_station(scene: fn()) {
+fn with_station(scene: fn()) { with_stage("stage:2", scene) }
+
+fn with_stage(stage: Str, scene: fn()) {
   scenarios.run(
     main,
-    settings: ["CONSOLE_TOKENS=dee:{token}", "--listen", "127.0.0.1:8090", "stage:2", "cams:1"],
+    settings: ["CONSOLE_TOKENS=dee:{token}", "--listen", "127.0.0.1:8090", stage, "cams:1"],
     scene,
   )
 }
@@ -270,6 +272,26 @@ test "the console forces a channel's talkers off, and the queue moves up" {
 
     expect send("ann", "talk stage\n") == "waiting stage 1\nok\n"
     expect send("bo", "talk cams\n") == "waiting cams 1\nok\n"
+  })
+}
+
+test "the console does only what its line asked" {
+  with_stage("stage:1", () => {
+    packs = ["ann", "bo", "cy"]
+    for pack in packs { connect(pack, ["stage", "cams"]) }
+    expect send("ann", "talk stage\n") == "talking stage\nok\n"
+    expect send("bo", "talk stage\n") == "waiting stage 1\nok\n"
+    expect send("cy", "talk cams\n") == "talking cams\nok\n"
+    connect_console()
+
+    stage = "channel stage 1\ntalking stage ann\nwaiting stage 1 bo\n"
+    listed = "{stage}channel cams 1\ntalking cams cy\nok\n"
+    expect send("console", "ping\nlist\ncut nowhere\n") == "ok\n{listed}error unknown_channel\n"
+    expect packs.map(receive) == ["", "", ""]
+    expect send("console", "list\n") == listed
+
+    expect send("console", "cut cams\n") == "ok\n"
+    expect packs.map(receive) == ["", "", "cut cams\n"]
   })
 }
 

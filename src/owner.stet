@@ -15,7 +15,12 @@ pub fn run(initial: Station) {
   claim never uses Station.disconnect except [Station.handle, deliver]
 
   var station = copy initial
-  mailbox.serve(Requests, request => answer(edit station, request))
+  mailbox.serve(Requests, request => {
+    claim before answer(_, answered) { answered == request }
+    claim answer.calls.size == 1
+
+    answer(edit station, request)
+  })
 }
 
 fn answer(edit station: Station, request: Request) -> Reply {

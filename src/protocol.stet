@@ -42,7 +42,17 @@ pub fn parse_pack_command(line: [u8]) -> PackCommand? {
   }
 }
 
+// Whether a console's line gives this order, as README.md words it.
+pub spec fn gives_order(line: [u8], order: Order) -> Bool {
+  match order {
+    :list => line.word_list() == ["list".bytes]
+    :cut(channel) => line.word_list() == ["cut".bytes, channel.bytes]
+  }
+}
+
 pub fn parse_console_command(line: [u8]) -> ConsoleCommand? {
+  claim if result is some(:order(order)) { gives_order(line, order) }
+
   match (try line.utf8()).words().list() {
     ["ping"] => :ping
     ["list"] => :order(:list)

@@ -198,6 +198,17 @@ fn serve_console(edit connection: Connection, director: Str) fails EndReason {
   claim before ask_owner(request) { request is :console(_) }
   claim never uses Roster
 
+  // The owner is only given the order on the console's latest line, and only once.
+  claim before owner.ask(request) {
+    request is :console(order)
+      and last Connection.read_line returned line
+      and protocol.gives_order(line, order)
+  }
+
+  claim before owner.ask(_) {
+    after owner.ask returned _ { Connection.read_line returned _ }
+  }
+
   connection.idle_timeout = console_idle_timeout
   connection.send(protocol.format_reply(:ok))
   loop {
