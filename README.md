@@ -87,6 +87,7 @@ The proofs follow a request from the moment that it has been read, until its not
 **Connections**
 - A name has one holder at a time, who starts with an empty outbox.
 - A pack's connection makes requests only in its own name, and takes only from its own outbox. It puts what it took in line for the socket before it takes more, and only what the socket has accepted leaves that line.
+- Whenever a pack's connection waits for the pack's next line, it has offered the socket all that's unsent, since it last waited for one or added anything.
 - When a pack's connection ends, it asks to disconnect that pack, and only then frees the name.
 - A connection can't list or cut until its token has been accepted.
 - An order reaches the channels only if the console's latest line was that `list`, or a `cut` of that very channel, and at most once for each line. So a `ping` changes nothing.
@@ -96,7 +97,7 @@ The proofs follow a request from the moment that it has been read, until its not
 They rely on Stet's libraries to pass each request on once, in the order that they arrive, to check a token, and to write bytes to a socket. These are only tested:
 - the rule for tokens, and that each token that's accepted can sign in
 - reading the options, a connection's first line and a pack's commands, that a console's proper line is understood, and the wording of replies and of the console's list
-- that a connection passes on each command as it arrives, wakes to send a notice, and goes on until all is sent
+- that a connection passes on each command as it arrives, and wakes to take a notice from its outbox or to try a full socket again
 - noticing that a pack is gone, disconnecting it after a panic, and every time limit
 - the limit on unread replies, and how many packs fit on a machine
 - the limit on how fast a pack may flash, and the list of who flashed

@@ -6,7 +6,8 @@ import server/listener { EndReason }
 
 pub const write_timeout = 5s
 
-pub type Downlink {
+// It can't be copied, so what's been added can only be sent from here.
+pub unique type Downlink {
   pub readonly socket: net.ConnId,
   pub readonly unsent: List<u8> = [],
   moved_at: MonotonicTime,  // when the socket last took something, or had nothing left to take

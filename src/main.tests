@@ -727,6 +727,22 @@ test "a talker that's behind with its lights gives up the floor as soon as it re
   })
 }
 
+test "a pack that's behind gets every light once it reads, though it sends nothing" {
+  with_stage("stage:1", () => {
+    ann = net.connect("127.0.0.1", 8090)
+    ann.add("pack ann\njoin cams\n")
+    wait(10ms)
+    thousands = each(2, 5)  // Her socket holds 64 KB, and five thousand lights are under 256 KB.
+    for _ in 0..thousands { flash_thousand("cams") }
+    wait(each(0s, 2s))
+
+    // She stops long before she's dropped as silent, which would also send her the rest.
+    lines = tasks.limit_waits(1s, () => read_to_end(ann)).lines()
+    expect lines.first_items(2) == ["ok", "ok"]
+    expect_lights_in_order(lines[2..], thousands * 1000)
+  })
+}
+
 test "a pack that's behind may send a line in pieces, even while the station is held up" {
   with_station(() => {
     ann = connect_laggard(2)

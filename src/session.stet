@@ -94,8 +94,21 @@ fn handle_pack(edit connection: Connection, name: Name) fails EndReason {
   say_goodbye(edit connection, goodbye)
 }
 
+// Whether the socket has been offered what's unsent, since the last wait for a line and since
+// anything was added.
+spec fn has_offered_all() -> Bool {
+  Downlink.send_what_fits returned _
+    and (after Downlink.add returned _ { Downlink.send_what_fits returned _ })
+    and (after Connection.read_line returned _ { Downlink.send_what_fits returned _ })
+    and (after Connection.read_line failed _ { Downlink.send_what_fits returned _ })
+    and (after Connection.read_line_or returned _ { Downlink.send_what_fits returned _ })
+    and (after Connection.read_line_or failed _ { Downlink.send_what_fits returned _ })
+}
+
 fn serve_pack(edit connection: Connection, edit downlink: Downlink, name: Name) -> Goodbye
     fails EndReason {
+  proved require downlink.socket == connection.socket
+
   // A connection acts for just its own pack, and only once it has been given the name.
   claim before ask_owner(request) {
     request is :pack(from, _) and from == name and Roster.sign_in(name) returned :accepted
@@ -118,6 +131,22 @@ fn serve_pack(edit connection: Connection, edit downlink: Downlink, name: Name) 
       any Downlink.add(_, added) returned _ { added.starts_with(taken) }
     }
   }
+
+  // Whenever it waits for a line, it has offered its socket all that's unsent, and knows whether
+  // any is left. There's no other Downlink, and no other way to wait for the socket.
+  claim before Connection.read_line(_, _) { has_offered_all() }
+  claim before Connection.read_line_or(_, _, _, _) { has_offered_all() }
+  claim before Net.write_some(socket, _) { socket == old connection.socket }
+  claim before read_pack_line(_, _, _, is_behind) {
+    last Downlink.send_what_fits(offered) returned _ and is_behind == offered.is_behind()
+  }
+
+  claim never uses Downlink.new
+  claim never uses network except [
+    Connection.read_line,
+    Connection.read_line_or,
+    Downlink.send_what_fits,
+  ]
 
   // Nothing waits for it to read.
   claim never uses Connection.send
