@@ -11,7 +11,7 @@ There are none.
 5. A pack that isn't a member of a channel never talks on it or sees its lights.
 6. Only the director's console can list the channels or force talkers off.
 7. A pack that's dead, slow or misbehaving doesn't hold up the others. The exception is a client that keeps taking new names, as README.md says.
-8. Nobody is forced off a channel unless a console asked to cut that channel.
+8. Nobody is forced off a channel unless a console asked to cut that channel. A pack that's dropped, as `silent` or `too_slow`, comes under rule 3.
 9. Every token that the station starts with can sign in, and none is under 16 bytes.
 
 ## Other rules
@@ -34,4 +34,4 @@ There are none.
 - There's room for 1,000 packs, and consoles don't count toward that. A small machine takes only as many as could all fall behind at once, about 150 for each 256 MB, and keeps an eighth of its connections for consoles and newcomers.
 - A line may have 256 bytes, and end in LF or CR LF. A longer or blank one is a `bad_command`.
 - CONSOLE_TOKENS is required. It may also be a JSON object, as in `{"TOKEN": "NAME"}`, whose members count as pairs. With `{}`, no console can sign in.
-- A CONSOLE_TOKENS with some other fault, such as a missing colon, a repeated token or a tab, also exits with 2, but no pair is blamed.
+- A CONSOLE_TOKENS whose only fault is of another kind, such as a missing colon, a repeated token or a tab, also exits with 2, but no pair is blamed.

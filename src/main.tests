@@ -357,6 +357,11 @@ test "the station doesn't start with a token that can be guessed" {
   expect_blamed("0123456789abcdef0123456789abcdef:director", 1)  // The two are swapped.
 }
 
+test "a pair that breaks the rule is blamed, whatever else is wrong" {
+  expect_blamed("director,deputy:1234", 2)
+  expect_blamed(each(Form.all).write([token, token, "1234"]), 3)
+}
+
 test "a token is all that follows its pair's first colon" {
   expect_accepted("director:kkkkkkkkkkkkkkkk,deputy:abcdefgh:ijklmnop", [
     "kkkkkkkkkkkkkkkk", "abcdefgh:ijklmnop",
