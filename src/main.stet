@@ -1,4 +1,4 @@
-// CONSOLE_TOKENS=NAME:TOKEN partyline --listen HOST:PORT NAME:LIMIT...
+// CONSOLE_TOKENS=NAME:TOKEN partyline --listen HOST:PORT [--patch FILE] NAME:LIMIT...
 //
 // A base station for party-line beltpacks. README.md describes its protocol.
 
@@ -13,6 +13,7 @@ import server/mailbox
 import ./channel { Limit }
 import ./name { Name }
 import ./owner { Requests }
+import ./patch { Keys }
 import ./roster { Roster }
 import ./session
 import ./station { Station }
@@ -29,6 +30,7 @@ claim before owner.answer(_, _) inside mailbox.serve { true }
 data Options {
   channels: List<Text>,  // each channel, and how many may talk on it at once, as in stage:2
   listen: net.Address,   // where packs and consoles connect
+  patch: cli.File?,      // the show's packs, with a line of NAME KEY CHANNEL... for each
 }
 
 Options is cli.Cli { channels as "NAME:LIMIT" }
@@ -53,16 +55,21 @@ fn parse_station(arguments: [Text]) -> Station fails cli.Error {
 }
 
 // Runs the station until it's told to stop. The caller provides Requests and Roster.
-pub fn run() {
-  Options { channels, listen: address } = cli.read<Options>("partyline")
+pub fn run(room: Size) {
+  Options { channels, listen: address, patch: file } = cli.read<Options>("partyline")
   station = parse_station(channels)
   console_tokens = tokens.from_env()
+  var keys: Keys? = none
+  if file is some(given) {
+    keys = patch.read(given, station.channels.map(channel => channel.name), room).1
+  }
+
   has_listened = listener.serve(
     address.host,
     address.port,
     session.options,
     port => Console.line("listening on {address.line_with_port(port)}"),
-    connection => session.handle_connection(edit connection, console_tokens),
+    connection => session.handle_connection(edit connection, console_tokens, keys),
     session.on_end,
     background: () => owner.run(station),
   )
@@ -73,5 +80,5 @@ pub fn run() {
 fn main() {
   room = session.room_for_packs()
   if room < roster.max_packs { Log.line("there's only memory and files for {room} packs") }
-  with Requests = mailbox.new(), Roster = roster.new(room) { run() }
+  with Requests = mailbox.new(), Roster = roster.new(room) { run(room) }
 }

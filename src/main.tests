@@ -6,7 +6,7 @@ import sim
 import tasks
 import server/scenarios {
   HostProcess, checkpoint, close, main_host, run_command, send_sigterm, start_command, wait,
-  write_bytes,
+  write_bytes, write_file,
 }
 
 with scenarios
@@ -860,5 +860,98 @@ test "however far behind a pack is, it's obeyed at once, and then hears everythi
     expect lines.first_items(5) == ["ok", "ok", "ok", "talking stage", "ok"]
     expect_lights_in_order(lines[5..].first_items(lights), lights)
     expect lines[5 + lights..] == owed.lines()
+  })
+}
+
+const act_one = """
+  # Act one
+  sm    key0000000000001 cams stage
+  cam1  key0000000000002 cams
+  cam2  key0000000000003 cams cams
+
+  spare key0000000000004
+
+  """
+
+fn start_with_patch(file: Str) -> HostProcess {
+  start_command("CONSOLE_TOKENS=dee:{token} --listen 127.0.0.1:8090 --patch {file} stage:1 cams:1")
+}
+
+fn with_patch(contents: Str, scene: fn()) {
+  scenarios.run(main, autostart: false, () => {
+    write_file("patch.txt", contents)
+    station = start_with_patch("patch.txt")
+    expect station.wait_for_exit(100ms) is none
+    scene()
+    expect not (station.stdout() + station.stderr()).contains("key0")
+    expect scenarios.read_file("patch.txt") == contents
+  })
+}
+
+// All that's printed is compared, so no key can be in it.
+fn expect_patch_refused(contents: Str?, message: Str) {
+  scenarios.run(main, autostart: false, () => {
+    if contents is some(text) { write_file("patch.txt", text) }
+    station = start_with_patch("patch.txt")
+    expect station.wait_for_exit(1s) == 2
+    expect station.stdout() == ""
+    expect station.stderr() == "error: --patch: {message}\n"
+  })
+}
+
+test "the station doesn't start with a bad line in its patch, and shows none of its words" {
+  (line, flaw) = each(
+    ("cam1 key0000000000005 cams", "repeats an earlier name"),
+    ("rigger key0000000000005 flys", "has an unknown channel"),
+    ("key0000000000005 rigger cams", "has a bad or missing key"),
+    ("rigger {"k".repeat(15)} cams", "has a bad or missing key"),
+    ("rigger {"k".repeat(65)} cams", "has a bad or missing key"),
+    ("key/000000000005 rigger cams", "has a bad name"),
+  )
+
+  expect_patch_refused("{act_one}{line}\n", "line 7 {flaw}")
+}
+
+test "the station doesn't start with a patch that's missing, empty or too large" {
+  expect_patch_refused(none, `"patch.txt": no such file or folder`)
+  expect_patch_refused("# Act one\n", "the file has no packs")
+
+  crowd = List.filled_by(1001, number => "pack-{number} key0000000000001\n").join("")
+  expect_patch_refused(crowd, "the file has 1001 packs, and there's room for 1000")
+  expect_patch_refused("{crowd}late\n", "line 1002 has a bad or missing key")
+}
+
+test "a key of 16 or of 64 characters signs in" {
+  key = "k".repeat(each(16, 64))
+  with_patch("{act_one}rigger {key}\n", () => {
+    expect send("rigger", "pack rigger {key}\n") == "ok\n"
+  })
+}
+
+test "with a patch, only a pack's own key signs it in" {
+  with_patch(act_one, () => {
+    words = each(
+      "sm",
+      "sm key0000000000002",
+      "sm key000000000000",
+      "sm key00000000000011",
+      "SM key0000000000001",
+      "s/m key0000000000001",
+      "guest key0000000000001",
+      "guest",
+    )
+
+    expect_goodbye("a", "pack {words}\nping\n", "bad_key")
+    expect_goodbye("b", concat(["pack sm ", [0xff], "\n"]), "bad_key")
+    expect_goodbye("c", "pack\n", "bad_command")
+    expect_goodbye("d", "pack sm key0000000000001 cams\n", "bad_command")
+  })
+}
+
+test "without a patch, a pack gives no key" {
+  with_station(() => {
+    connect("ann", ["stage", "cams"])
+    expect_goodbye("second", "pack ann\n", "name_taken")
+    expect_goodbye("bo", "pack bo key0000000000001\n", "bad_command")
   })
 }

@@ -5,8 +5,9 @@ import ./station { Action, Order, Reply }
 
 pub const max_line_size = 256
 
-// A connection's first line.
-pub type Greeting = pack(Name) | console(token: Text)
+// A connection's first line. A pack's words aren't checked yet, since a patch changes what a bad
+// one is told. Its key is empty if it gave none.
+pub type Greeting = pack(name: List<u8>, key: List<u8>) | console(token: Text)
 
 pub type PackCommand = ping | action(Action)
 pub type ConsoleCommand = ping | order(Order)
@@ -14,6 +15,7 @@ pub type ConsoleCommand = ping | order(Order)
 // Why the station ends a connection.
 pub type Goodbye =
   | bad_command
+  | bad_key
   | bad_token
   | try_later
   | name_taken
@@ -23,9 +25,10 @@ pub type Goodbye =
   | shutting_down
 
 pub fn parse_greeting(line: [u8]) -> Greeting? {
-  match (try line.utf8()).words().list() {
-    ["pack", name] => :pack(try Name.of(name))
-    ["console", token] => :console(token)
+  match line.words().list() {
+    ["pack", name] => :pack(name, [])
+    ["pack", name, key] => :pack(name, key)
+    ["console", token] => :console(try token.utf8())
     else => none
   }
 }

@@ -9,6 +9,7 @@ import ./downlink { Downlink, write_timeout }
 import ./name { Name }
 import ./outbox
 import ./owner
+import ./patch { Keys }
 import ./protocol { Goodbye, PackCommand, max_line_size }
 import ./roster { Roster }
 import ./station { Reply, Request }
@@ -37,7 +38,9 @@ pub fn room_for_packs() -> Size {
   (options.effective_max_connections() / 8 * 7).clamp(0, roster.max_packs)
 }
 
-pub fn handle_connection(edit connection: Connection, tokens: config.Tokens) fails EndReason {
+// There are keys just if the station has a patch.
+pub fn handle_connection(edit connection: Connection, tokens: config.Tokens, keys: Keys?)
+    fails EndReason {
   // Nothing is listed or cut for a connection that hasn't given a valid token.
   claim never uses owner.ask except [ask_owner, disconnect]
   claim before ask_owner(request) {
@@ -53,7 +56,13 @@ pub fn handle_connection(edit connection: Connection, tokens: config.Tokens) fai
 
   connection.mark_idle()
   match protocol.parse_greeting(read_line(edit connection, pack_idle_timeout)) {
-    some(:pack(name)) => handle_pack(edit connection, name)
+    some(:pack(word, key)) => {
+      pack = identify(word, key, keys) catch goodbye {
+        return say_goodbye(edit connection, goodbye)
+      }
+
+      handle_pack(edit connection, pack)
+    }
     some(:console(token)) => {
       match auth_throttle.verify_token_text(connection.socket, token, tokens) {
         :valid(director) => serve_console(edit connection, director)
@@ -62,6 +71,16 @@ pub fn handle_connection(edit connection: Connection, tokens: config.Tokens) fai
       }
     }
     none => say_goodbye(edit connection, :bad_command)
+  }
+}
+
+// Wrong keys aren't throttled as wrong tokens are, or one client could lock out its whole gateway.
+fn identify(word: [u8], key: [u8], keys: Keys?) -> Name fails Goodbye {
+  match (name.parse(word), keys) {
+    (some(pack), some(known)) if known.accepts(pack, key) => pack
+    (_, some(_)) => fail :bad_key
+    (some(pack), none) if key.is_empty() => pack
+    (_, none) => fail :bad_command
   }
 }
 

@@ -129,7 +129,7 @@ fn play_director() {
 }
 
 fn run_station() -> u8 {
-  main.run() catch _ { return 1 }
+  main.run(roster.max_packs) catch _ { return 1 }
   0
 }
 
