@@ -12,7 +12,7 @@ pub type Standing = off | talking | waiting(place: Int)
 pub data Light { number: Int, from: Name, at: Moment }
 
 // A pack that gets `cut` was forced off by the director.
-pub type Event = standing(Standing) | cut | light(Light)
+pub type Event = standing(Standing) | cut | light(Light) | patched
 
 // Something that a pack has to be told.
 pub data Notice { to: Name, channel: Name, event: Event }
@@ -27,10 +27,12 @@ pub data Listing {
 }
 
 pub data NotMember {}
+pub data NotPatched {}
 
 pub type Channel {
   pub readonly name: Name,
-  pub readonly limit: Limit,  // how many packs may talk at once
+  pub readonly limit: Limit,                // how many packs may talk at once
+  pub readonly patched: Set<Name>? = none,  // none if the station has no patch, so anyone may join
   pub readonly members: Set<Name> = Set(),
   // The packs that are pressing talk, in the order that they pressed it. The first `limit` of them
   // have the floor and the rest are waiting, so nobody has to be moved from a queue to a floor.
@@ -44,7 +46,10 @@ pub type Channel {
   claim every i in 0..@line.size {
     every j in 0..i { @line[j] != @line[i] }
   }
-  claim every method except [join, leave] { @members == old @members }
+  // With a patch, only the packs that are patched to it are members.
+  claim every pack in @members { @admits(pack) }
+  claim every method { identical(@patched, old @patched) }
+  claim every method except [join, connect, leave] { @members == old @members }
   claim every method except [flash] { @light_count == old @light_count }
   claim every method { @name == old @name }
   claim every method { @limit == old @limit and nobody_overtakes(old @line, @line) }
@@ -69,7 +74,7 @@ pub spec fn tells_of_changes(before: Channel, after: Channel, notices: [Notice])
 
 pub spec fn tells_standing(notices: [Notice], pack: Name, channel: Name) -> Bool {
   any notice in notices {
-    notice.to == pack and notice.channel == channel and notice.event is not :light(_)
+    notice.to == pack and notice.channel == channel and notice.event is :standing(_) | :cut
   }
 }
 
@@ -87,15 +92,20 @@ pub spec fn Channel.bears_out(self, notice: Notice) -> Bool {
     :standing(standing) => @stands(notice.to, standing)
     :cut => @stands(notice.to, :off)
     :light(light) => @members.has(notice.to) and light.number == @light_count
+    :patched => @is_patched(notice.to) and @members.has(notice.to)
   }
 }
 
-pub fn Channel.new(name: Name, limit: Limit) -> Channel {
-  claim result.name == name and result.limit == limit
+pub fn Channel.new(name: Name, limit: Limit, take patched: Set<Name>? = none) -> Channel {
+  claim result.name == name and result.limit == limit and identical(result.patched, old patched)
   claim result.members.is_empty() and result.light_count == 0
 
-  Channel { name, limit }
+  Channel { name, limit, patched }
 }
+
+pub fn Channel.is_patched(self, pack: Name) -> Bool { @patched is some(packs) and packs.has(pack) }
+
+pub fn Channel.admits(self, pack: Name) -> Bool { @patched is none or @is_patched(pack) }
 
 pub fn Channel.talkers(self) -> [Name] {
   claim result.size <= @limit
@@ -121,14 +131,36 @@ pub fn Channel.listing(self) -> Listing {
   }
 }
 
-pub fn Channel.join(edit self, pack: Name) {
+pub fn Channel.join(edit self, pack: Name) fails NotPatched {
+  claim succeeds == @admits(pack)
+  claim if fails { identical(self, old self) }
   claim every other: Name {
-    @members.has(other) == (other == pack or (old @members).has(other))
+    @members.has(other) == ((succeeds and other == pack) or (old @members).has(other))
   }
 
   claim @line == old @line
 
+  if not @admits(pack) { fail NotPatched {} }
   @members.add(pack)
+}
+
+// Makes a connected pack a member, if it's patched to this channel.
+pub fn Channel.connect(edit self, pack: Name) -> List<Notice> {
+  claim every other: Name {
+    @members.has(other) == ((@is_patched(pack) and other == pack) or (old @members).has(other))
+  }
+
+  claim @line == old @line
+  claim result == patched_notices(old self, pack)
+
+  if not @is_patched(pack) { return [] }
+  @members.add(pack)
+  [@notice(pack, :patched)]
+}
+
+pub spec fn patched_notices(channel: Channel, pack: Name) -> [Notice] {
+  notice = Notice { to: pack, channel: channel.name, event: :patched }
+  if channel.is_patched(pack) { [notice] } else { [] }
 }
 
 pub fn Channel.leave(edit self, pack: Name) -> List<Notice> {

@@ -57,11 +57,13 @@ fn parse_station(arguments: [Text]) -> Station fails cli.Error {
 // Runs the station until it's told to stop. The caller provides Requests and Roster.
 pub fn run(room: Size) {
   Options { channels, listen: address, patch: file } = cli.read<Options>("partyline")
-  station = parse_station(channels)
+  var station = parse_station(channels)
   console_tokens = tokens.from_env()
   var keys: Keys? = none
   if file is some(given) {
-    keys = patch.read(given, station.channels.map(channel => channel.name), room).1
+    (patched, known) = patch.read(given, station.channels.map(channel => channel.name), room)
+    station = station.with_patch(patched)
+    keys = known
   }
 
   has_listened = listener.serve(

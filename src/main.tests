@@ -923,8 +923,8 @@ test "the station doesn't start with a patch that's missing, empty or too large"
 
 test "a key of 16 or of 64 characters signs in" {
   key = "k".repeat(each(16, 64))
-  with_patch("{act_one}rigger {key}\n", () => {
-    expect send("rigger", "pack rigger {key}\n") == "ok\n"
+  with_patch("{act_one}rigger {key} cams\n", () => {
+    expect send("rigger", "pack rigger {key}\n") == "patched cams\nok\n"
   })
 }
 
@@ -953,5 +953,59 @@ test "without a patch, a pack gives no key" {
     connect("ann", ["stage", "cams"])
     expect_goodbye("second", "pack ann\n", "name_taken")
     expect_goodbye("bo", "pack bo key0000000000001\n", "bad_command")
+  })
+}
+
+fn greeting(pack: Str) -> Text {
+  index = ["sm", "cam1", "cam2", "spare"].find(pack) else panic("it isn't in act one")
+  "pack {pack} key000000000000{index + 1}\n"
+}
+
+// Signs packs of act one in, each on a connection of its own name.
+fn sign_in(packs: [Str]) {
+  for pack in packs { expect send(pack, greeting(pack)).ends_with("ok\n") }
+}
+
+test "a pack is at once a member of the channels that it's patched to, and can't join others" {
+  with_patch(act_one, () => {
+    expect send("sm", greeting("sm")) == "patched stage\npatched cams\nok\n"
+    expect send("cam2", greeting("cam2")) == "patched cams\nok\n"
+    expect send("spare", greeting("spare")) == "ok\n"
+    expect send("sm", "talk stage\n") == "talking stage\nok\n"
+    expect send("cam2", "join stage\ntalk stage\nflash stage\njoin nowhere\nleave stage\n")
+      == "error not_patched\nerror not_member\nerror not_member\nerror unknown_channel\nok\n"
+    expect send("sm", "flash stage\n") == "light stage 1 sm\nok\n"
+    expect ["cam2", "spare"].map(receive) == ["", ""]
+  })
+}
+
+test "a pack may leave a channel of its patch, and is back when it joins or reconnects" {
+  with_patch(act_one, () => {
+    sign_in(["cam1"])
+    expect send("cam1", "leave cams\ntalk cams\n") == "ok\nerror not_member\n"
+    if each(true, false) {
+      expect send("cam1", "join cams\n") == "ok\n"
+    } else {
+      close("cam1")
+      wait(100ms)
+      expect send("cam1", greeting("cam1")) == "patched cams\nok\n"
+    }
+
+    expect send("cam1", "talk cams\n") == "talking cams\nok\n"
+  })
+}
+
+test "bad keys disturb nobody, and lock nobody out" {
+  with_patch(act_one, () => {
+    sign_in(["sm"])
+    expect send("sm", "talk stage\n") == "talking stage\nok\n"
+    guesses = ["pack sm\n", "pack sm key0000000000002\n", "pack guest key0000000000001\n"]
+    for guess in guesses { expect_goodbye(guess, guess, "bad_key") }
+    _ = tasks.map_index(200, index => expect_goodbye("{index}", guesses[index % 3], "bad_key"))
+
+    expect send("cam1", greeting("cam1")) == "patched cams\nok\n"
+    connect_console()
+    expect receive("sm") == ""
+    expect send("console", "list\n") == "channel stage 1\ntalking stage sm\nchannel cams 1\nok\n"
   })
 }

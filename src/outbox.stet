@@ -23,7 +23,7 @@ pub spec fn line_for(notice: Notice) -> [u8] {
 
 // The place in a channel's queue that's still to be sent, after one more notice.
 pub spec fn place_after(place: Int?, channel: Name, notice: Notice) -> Int? {
-  if notice.channel != channel or notice.event is :light(_) { return place }
+  if notice.channel != channel or notice.event is :light(_) | :patched { return place }
   if notice.event is :standing(:waiting(latest)) { latest } else { none }
 }
 
@@ -67,7 +67,7 @@ pub fn Outbox.add(edit self, notice: Notice) {
       @places.swap_remove(notice.channel)
       @lines.add(protocol.format_event(notice.channel, notice.event))
     }
-    :light(_) => @lines.add(protocol.format_event(notice.channel, notice.event))
+    :light(_) | :patched => @lines.add(protocol.format_event(notice.channel, notice.event))
   }
 
   if @lines.size > max_size { self = Outbox { has_overflowed: true } }

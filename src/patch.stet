@@ -33,6 +33,8 @@ table Flaw        | phrase: Literal {
 
 // Fails in a way that makes main exit with 2.
 pub fn read(file: cli.File, channels: [Name], room: Size) -> (Patch, Keys) {
+  claim if succeeds { 1 <= result.0.size <= room }
+
   contents = io.read(file.path()) catch e { fail config.invalid("--patch", "{e}") }
   (patch, keys) = parse(contents, channels) catch e {
     fail config.invalid("--patch", "line {e.number} {e.flaw.phrase}")

@@ -92,6 +92,7 @@ pub spec fn event_line(channel: Name, event: Event) -> [u8] {
       "waiting ".bytes + channel.bytes + [' '] + signed_decimal(place) + ['\n']
     :standing(:off) => "off ".bytes + channel.bytes + ['\n']
     :cut => "cut ".bytes + channel.bytes + ['\n']
+    :patched => "patched ".bytes + channel.bytes + ['\n']
     :light(light) => {
       "light ".bytes
         + channel.bytes
@@ -112,6 +113,7 @@ pub fn format_event(channel: Name, event: Event) -> Text {
     :standing(:waiting(place)) => "waiting {channel} {place}\n"
     :standing(:off) => "off {channel}\n"
     :cut => "cut {channel}\n"
+    :patched => "patched {channel}\n"
     :light(light) => "light {channel} {light.number} {light.from}\n"
   }
 }

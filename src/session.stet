@@ -61,7 +61,7 @@ pub fn handle_connection(edit connection: Connection, tokens: config.Tokens, key
         return say_goodbye(edit connection, goodbye)
       }
 
-      handle_pack(edit connection, pack)
+      handle_pack(edit connection, pack, has_key: keys is not none)
     }
     some(:console(token)) => {
       match auth_throttle.verify_token_text(connection.socket, token, tokens) {
@@ -102,9 +102,9 @@ fn disconnect(pack: Name) {
 }
 
 // A pack is off its channels before anything waits for it to read.
-fn handle_pack(edit connection: Connection, name: Name) fails EndReason {
+fn handle_pack(edit connection: Connection, name: Name, has_key: Bool) fails EndReason {
   var downlink = Downlink(connection.socket)
-  goodbye = serve_pack(edit connection, edit downlink, name) catch reason {
+  goodbye = serve_pack(edit connection, edit downlink, name, has_key) catch reason {
     if reason is not :aborted { downlink.finish() }
     fail reason
   }
@@ -124,8 +124,12 @@ spec fn has_offered_all() -> Bool {
     and (after Connection.read_line_or failed _ { Downlink.send_what_fits returned _ })
 }
 
-fn serve_pack(edit connection: Connection, edit downlink: Downlink, name: Name) -> Goodbye
-    fails EndReason {
+fn serve_pack(
+  edit connection: Connection,
+  edit downlink: Downlink,
+  name: Name,
+  has_key: Bool,
+) -> Goodbye fails EndReason {
   proved require downlink.socket == connection.socket
 
   // A connection acts for just its own pack, and only once it has been given the name.
@@ -179,7 +183,7 @@ fn serve_pack(edit connection: Connection, edit downlink: Downlink, name: Name) 
 
   pack = SignedInPack { name }
   connection.idle_timeout = forever  // line_due takes its place.
-  var reply = protocol.format_reply(:ok)
+  var reply = protocol.format_reply(if has_key { ask_owner(:pack(name, :connect)) } else { :ok })
   var line_due = Clock.monotonic() + pack_idle_timeout
   loop {
     // The notices that a command caused go out before its reply. Others stay in the outbox while

@@ -61,7 +61,7 @@ Witness is Roster {
 fn Witness.record(edit self, notice: Notice) {
   found = @presses.find_where(press => press.pack == notice.to and press.channel == notice.channel)
   match (notice.event, found) {
-    (:light(_), _) => {}
+    (:light(_) | :patched, _) => {}
     (:cut | :standing(:off), _) => _ = @presses.remove(found else panic("it wasn't pressing"))
     (:standing(standing), some(index)) => @presses[index].standing = standing
     (:standing(standing), none) => {

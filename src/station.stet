@@ -1,25 +1,40 @@
 // The base station's channels, and what each request does to them. Nothing here waits or uses a
 // port.
 import ./channel {
-  Channel, Limit, Listing, NotMember, Notice, nobody_overtakes, tells_of_changes, tells_standing,
+  Channel, Limit, Listing, NotMember, NotPatched, Notice, nobody_overtakes, patched_notices,
+  tells_of_changes, tells_standing,
 }
 import ./name { Name }
+import ./patch { Patch }
 
 // What a pack can ask for. A Text is the name of a channel, which may not exist.
-pub type Action = join(Text) | leave(Text) | talk(Text) | release | flash(Text) | disconnect
+pub type Action =
+  | connect
+  | join(Text)
+  | leave(Text)
+  | talk(Text)
+  | release
+  | flash(Text)
+  | disconnect
 
 // What the console can ask for.
 pub type Order = list | cut(Text)
 
 pub type Request = pack(Name, Action) | console(Order)
 
-pub type Refusal = unknown_channel | not_member | too_fast
+pub type Refusal = unknown_channel | not_member | not_patched | too_fast
 pub type Reply = ok | listed(List<Listing>) | refused(Refusal)
 
 // The reply goes to whoever made the request.
 pub data Outcome { reply: Reply = :ok, notices: List<Notice> = [] }
 
-pub type Station { pub readonly channels: List<Channel> = [] }
+pub type Station {
+  pub readonly channels: List<Channel> = [],
+  pub readonly packs: List<Name> = [],  // the patch's packs in the file's order, if there's a patch
+}
+  // A patch covers every channel, and lasts.
+  claim every channel in @channels { (channel.patched is none) == @packs.is_empty() }
+  claim every method { @packs == old @packs }
   // A name means one channel.
   claim every i in 0..@channels.size {
     every j in 0..i { @channels[j].name != @channels[i].name }
@@ -30,7 +45,7 @@ spec fn named_channel(request: Request) -> Text? {
   match request {
     :pack(_, :join(name) | :leave(name) | :talk(name) | :flash(name)) => name
     :console(:cut(name)) => name
-    :pack(_, :release | :disconnect) | :console(:list) => none
+    :pack(_, :connect | :release | :disconnect) | :console(:list) => none
   }
 }
 
@@ -38,14 +53,23 @@ spec fn named_channel(request: Request) -> Text? {
 spec fn refusal_of(channels: [Channel], request: Request) -> Refusal? {
   name = named_channel(request) else return none
   if every channel in channels { channel.name != name } { return :unknown_channel }
-  :pack(pack, :talk(_) | :flash(_)) = request else return none
-  is_member = any channel in channels { channel.name == name and channel.members.has(pack) }
-  if is_member { none } else { :not_member }
+  match request {
+    :pack(pack, :talk(_) | :flash(_)) => {
+      is_member = any channel in channels { channel.name == name and channel.members.has(pack) }
+      if is_member { none } else { :not_member }
+    }
+    :pack(pack, :join(_)) => {
+      is_admitted = any channel in channels { channel.name == name and channel.admits(pack) }
+      if is_admitted { none } else { :not_patched }
+    }
+    else => none
+  }
 }
 
 spec fn is_member_after(channel: Channel, request: Request, pack: Name) -> Bool {
   match request {
-    :pack(from, :join(name)) if from == pack and name == channel.name => true
+    :pack(from, :connect) if from == pack and channel.is_patched(pack) => true
+    :pack(from, :join(name)) if from == pack and name == channel.name => channel.admits(pack)
     :pack(from, :leave(name)) if from == pack and name == channel.name => false
     :pack(from, :disconnect) if from == pack => false
     else => channel.members.has(pack)
@@ -73,6 +97,7 @@ spec fn makes_light(channel: Channel, request: Request) -> Bool {
 pub spec fn is_applied(before: Channel, request: Request, after: Channel) -> Bool {
   after.name == before.name
     and after.limit == before.limit
+    and identical(after.patched, before.patched)
     and after.line == line_after(before, request)
     and after.light_count == before.light_count + (if makes_light(before, request) { 1 } else { 0 })
     and every pack: Name {
@@ -81,8 +106,13 @@ pub spec fn is_applied(before: Channel, request: Request, after: Channel) -> Boo
 }
 
 // Whether a notice is about this channel, is true, and is for one of its members. A light needs a
-// flash, and a pack is told `cut` just when the director has forced it off.
+// flash, and a pack is told `cut` just when the director has forced it off. Only `patched` may be
+// for a pack that wasn't a member.
 spec fn is_warranted(notice: Notice, before: Channel, request: Request, after: Channel) -> Bool {
+  if notice.event is :patched {
+    return after.bears_out(notice) and request == :pack(notice.to, :connect)
+  }
+
   is_cut = request is :console(:cut(name)) and name == before.name
   after.bears_out(notice)
     and before.members.has(notice.to)
@@ -98,6 +128,7 @@ pub fn Station.new() -> Station { Station {} }
 
 // Returns false if there's a channel of that name already.
 pub fn Station.add_channel(edit self, name: Name, limit: Limit) -> Bool {
+  proved require @packs.is_empty()
   claim result == every channel in old @channels { channel.name != name }
   claim if result {
     identical(@channels, old @channels + [Channel(name, limit)])
@@ -108,6 +139,34 @@ pub fn Station.add_channel(edit self, name: Name, limit: Limit) -> Bool {
   if @channels.any(channel => channel.name == name) { return false }
   @channels.push(Channel(name, limit))
   true
+}
+
+// A station with the same channels and this patch, to which no pack has connected.
+pub fn Station.with_patch(self, patch: Patch) -> Station {
+  proved require not patch.is_empty()
+  claim result.packs == patch.keys() and result.channels.size == @channels.size
+  claim every i, channel in result.channels {
+    channel.name == @channels[i].name and channel.limit == @channels[i].limit and every pack: Name {
+      channel.admits(pack) == (patch.get(pack) is some(names) and names.has(channel.name))
+    }
+  }
+
+  channels =
+    @channels.map(channel => Channel(channel.name, channel.limit, patched_to(channel.name, patch)))
+  Station { channels, packs: patch.keys() }
+}
+
+fn patched_to(channel: Name, patch: Patch) -> Set<Name> {
+  claim every pack: Name {
+    result.has(pack) == (patch.get(pack) is some(names) and names.has(channel))
+  }
+
+  var packs = Set<Name>()
+  for pack, channels in patch {
+    if channels.has(channel) { packs.add(pack) }
+  }
+
+  packs
 }
 
 pub fn Station.handle(edit self, request: Request, now: Moment) -> Outcome {
@@ -175,6 +234,11 @@ pub fn Station.handle(edit self, request: Request, now: Moment) -> Outcome {
     }
   }
 
+  // A pack that connects is told its patch, in the channels' order.
+  claim if request is :pack(pack, :connect) {
+    result.notices == (old @channels).flat_map(channel => patched_notices(channel, pack))
+  }
+
   claim if request is :pack(pack, :release | :disconnect) {
     every channel in @channels { not channel.line.has(pack) }
   }
@@ -187,6 +251,7 @@ pub fn Station.handle(edit self, request: Request, now: Moment) -> Outcome {
     match e {
       Refusal(refusal) => Outcome { reply: :refused(refusal) }
       NotMember(_) => Outcome { reply: :refused(:not_member) }
+      NotPatched(_) => Outcome { reply: :refused(:not_patched) }
     }
   }
 }
@@ -201,6 +266,7 @@ fn Station.carry_out(edit self, request: Request, now: Moment) -> Outcome {
 
 fn Station.act(edit self, pack: Name, action: Action, now: Moment) -> List<Notice> {
   match action {
+    :connect => @connect(pack)
     :join(name) => {
       @channels[@find(name)].join(pack)
       []
@@ -211,6 +277,19 @@ fn Station.act(edit self, pack: Name, action: Action, now: Moment) -> List<Notic
     :flash(name) => @channels[@find(name)].flash(pack, now)
     :disconnect => @disconnect(pack)
   }
+}
+
+fn Station.connect(edit self, pack: Name) -> List<Notice> {
+  claim @channels.size == old @channels.size
+  claim every i in 0..@channels.size {
+    is_applied((old @channels)[i], :pack(pack, :connect), @channels[i])
+  }
+
+  claim result == (old @channels).flat_map(channel => patched_notices(channel, pack))
+
+  var notices = List<Notice>()
+  for edit channel in @channels { notices.append(channel.connect(pack)) }
+  notices
 }
 
 fn Station.release(edit self, pack: Name) -> List<Notice> {
