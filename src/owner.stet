@@ -2,25 +2,78 @@
 // finishes each before it starts the next, so that order is the same for everyone.
 import server/mailbox
 import ./channel { Notice }
-import ./roster { Roster }
-import ./station { Reply, Request, Station }
+import ./roster { Roster, Seat }
+import ./station { Action, Order, Reply, Request, Station }
 
-pub shared port Requests = mailbox.Mailbox<Request, Reply>
+// A request as a connection makes it. A pack's has a seat, since its name may have been taken over.
+pub type Call = pack(Seat, Action) | console(Order)
+
+pub shared port Requests = mailbox.Mailbox<Call, Reply>
 
 // Answers requests until it's canceled.
 pub fn run(initial: Station) {
   claim never uses network  // So no pack's socket can hold it up.
-  claim never uses Roster except [answer]
+  claim never uses Roster except [take_call]
+  claim never uses answer except [take_call]
   claim never uses Station.handle except [answer]
   claim never uses Station.disconnect except [Station.handle, deliver]
 
   var station = copy initial
-  mailbox.serve(Requests, request => {
-    claim before answer(_, answered) { answered == request }
-    claim answer.calls.size == 1
+  mailbox.serve(Requests, call => {
+    claim before take_call(_, taken) { taken == call }
+    claim take_call.calls.size == 1
 
-    answer(edit station, request)
+    take_call(edit station, call)
   })
+}
+
+fn take_call(edit station: Station, call: Call) -> Reply {
+  // Nothing is done in a pack's name but for the connection that holds it now.
+  claim before answer(_, request) {
+    match call {
+      :console(order) => request == :console(order)
+      :pack(seat, action) => {
+        Roster.holds(seat) returned true
+          and request == :pack(
+            seat.pack,
+            if action is :connect and answer never called { :disconnect } else { action },
+          )
+      }
+    }
+  }
+
+  // Any other call is carried out once, and gets that reply.
+  claim if Roster.holds returned false {
+    answer never called
+  } else {
+    answer.calls.size == (if call is :pack(_, :connect) { 2 } else { 1 })
+      and last answer returned reply
+      and reply == result
+  }
+
+  // An outbox is emptied just between its old connection's disconnect and its new one's connect.
+  claim before Roster.discard_output(pack) {
+    call is :pack(seat, :connect) and pack == seat.pack and answer.calls.size == 1
+  }
+
+  claim before answer(_, request) {
+    if request is :pack(pack, :connect) { Roster.discard_output(pack) called }
+  }
+
+  claim never uses Roster except [answer, Roster.holds, Roster.discard_output]
+
+  match call {
+    :console(order) => answer(edit station, :console(order))
+    :pack(seat, action) => {
+      if not Roster.holds(seat) { return :refused(:replaced) }
+      if action is :connect {
+        _ = answer(edit station, :pack(seat.pack, :disconnect))
+        Roster.discard_output(seat.pack)
+      }
+
+      answer(edit station, :pack(seat.pack, action))
+    }
+  }
 }
 
 fn answer(edit station: Station, request: Request) -> Reply {
@@ -75,9 +128,9 @@ fn deliver(edit station: Station, notices: [Notice]) {
 }
 
 // Returns none if the caller is canceled or the owner has stopped, as in a shutdown.
-pub fn ask(request: Request) -> Reply? {
-  claim before mailbox.call<Request, Reply>(_, sent, _) { sent == request }
+pub fn ask(call: Call) -> Reply? {
+  claim before mailbox.call<Call, Reply>(_, sent, _) { sent == call }
   claim mailbox.call.calls.size == 1
 
-  mailbox.call(Requests, request) catch _ { none }
+  mailbox.call(Requests, call) catch _ { none }
 }

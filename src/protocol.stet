@@ -19,6 +19,7 @@ pub type Goodbye =
   | bad_token
   | try_later
   | name_taken
+  | replaced
   | station_full
   | silent
   | too_slow

@@ -9,17 +9,46 @@ import ./outbox { Outbox, line_for, max_size, place_after }
 pub const max_packs = 1000
 const notice_added = tasks.Notify.new()
 
-pub shared port Roster = Packs { sign_in, sign_out, post, has_output, take_output }
+pub shared port Roster = Packs {
+  sign_in,
+  sign_out,
+  holds,
+  post,
+  has_output,
+  take_output,
+  discard_output,
+}
 
-pub type SignIn = accepted | name_taken | full
+// One connection's hold on a pack's name. Only signing in makes one, and no two have one number.
+pub type Seat { pub readonly pack: Name, pub readonly number: Int }
 
-pub type Packs { pub readonly room: Size, pub readonly outboxes: Map<Name, Outbox> = Map() }
+Seat is Equal
+
+pub type SignIn = accepted(Seat) | name_taken | full
+
+pub type Packs {
+  pub readonly room: Size,
+  pub readonly outboxes: Map<Name, Outbox> = Map(),
+  pub readonly holders: Map<Name, Int> = Map(),  // the number of each pack's latest seat
+  pub readonly seat_count: Int = 0,
+}
   claim @outboxes.size <= @room
+  claim every pack: Name { @holders.has(pack) == @outboxes.has(pack) }
+  claim every _, number in @holders { number <= @seat_count }
   claim every method { @room == old @room }
+  claim every method except [sign_in, sign_out] { identical(@holders, old @holders) }
+  // A seat that has lost its name never gets it back.
+  claim every method {
+    @seat_count >= old @seat_count and every seat: Seat {
+      if seat.number <= old @seat_count and @holds(seat) { (old self).holds(seat) }
+    }
+  }
 
 spec fn only_changes(pack: Name, before: Packs, after: Packs) -> Bool {
   every other: Name {
-    other == pack or identical(after.outboxes.get(other), before.outboxes.get(other))
+    other == pack
+      or (identical(after.outboxes.get(other), before.outboxes.get(other))
+        and after.holders.get(other) == before.holders.get(other))
   }
 }
 
@@ -50,30 +79,58 @@ spec fn is_posted(pack: Name, notices: [Notice], before: Outbox, after: Outbox) 
 
 pub fn new(room: Size = max_packs) -> Packs { Packs { room } }
 
-// This is woken when the pack has something new to be sent.
+// This is woken when the pack has something new to be sent, or its name is taken over.
 pub fn output_added(pack: Name) -> tasks.Notify { notice_added.derive_from_text(pack) }
 
-pub fn Packs.sign_in(edit self, pack: Name) -> SignIn {
-  claim (result is :name_taken) == (old @outboxes).has(pack)
-  claim (result is :accepted) == (not (old @outboxes).has(pack) and old @outboxes.size < @room)
+// A connection that has given the pack's key takes the name over.
+pub fn Packs.sign_in(edit self, pack: Name, has_key: Bool) -> SignIn {
+  claim (result is :name_taken) == ((old @outboxes).has(pack) and not has_key)
+  claim (result is :accepted(_))
+    == if (old @outboxes).has(pack) { has_key } else { old @outboxes.size < @room }
 
-  // A pack inherits nothing from an earlier one of its name, and can't disturb one that's here.
-  claim if result is :accepted {
+  // The newcomer is the name's only holder.
+  claim if result is :accepted(seat) {
+    seat.pack == pack
+      and seat.number == @seat_count
+      and seat.number > old @seat_count
+      and @holds(seat)
+      and every other: Seat {
+        if other.pack == pack and @holds(other) { other == seat }
+      }
+  }
+
+  // A pack inherits nothing from an earlier one of its name, and disturbs no other name.
+  claim if result is :accepted(_) {
     @outboxes.get(pack) is some(outbox) and outbox.is_empty() and only_changes(pack, old self, self)
   } else {
     identical(self, old self)
   }
 
-  if @outboxes.has(pack) { return :name_taken }
-  if @outboxes.size >= @room { return :full }
+  if @outboxes.has(pack) {
+    if not has_key { return :name_taken }
+    output_added(pack).wake_all()
+  } else if @outboxes.size >= @room {
+    return :full
+  }
+
+  @seat_count += 1
+  @holders[pack] = @seat_count
   @outboxes[pack] = Outbox()
-  :accepted
+  :accepted(Seat { pack, number: @seat_count })
 }
 
-pub fn Packs.sign_out(edit self, pack: Name) {
-  claim not @outboxes.has(pack) and only_changes(pack, old self, self)
+pub fn Packs.holds(self, seat: Seat) -> Bool { @holders.get(seat.pack) == seat.number }
 
-  @outboxes.swap_remove(pack)
+pub fn Packs.sign_out(edit self, seat: Seat) {
+  claim if (old self).holds(seat) {
+    not @outboxes.has(seat.pack) and only_changes(seat.pack, old self, self)
+  } else {
+    identical(self, old self)
+  }
+
+  if not @holds(seat) { return }
+  @holders.swap_remove(seat.pack)
+  @outboxes.swap_remove(seat.pack)
 }
 
 // Returns the packs whose outboxes this made overflow.
@@ -114,18 +171,31 @@ pub fn Packs.has_output(self, pack: Name) -> Bool {
   outbox.has_news()
 }
 
-// Returns none if the pack's outbox has overflowed.
-pub fn Packs.take_output(edit self, pack: Name) -> Text? {
-  claim only_changes(pack, old self, self)
-  claim (result is none) == (old self).has_overflowed(pack)
-    and (result is none) == @has_overflowed(pack)
+// Returns none if the pack's outbox has overflowed, or is no longer this seat's.
+pub fn Packs.take_output(edit self, seat: Seat) -> Text? {
+  claim only_changes(seat.pack, old self, self)
+  claim if (old self).holds(seat) {
+    (result is none) == (old self).has_overflowed(seat.pack)
+      and (result is none) == @has_overflowed(seat.pack)
+  } else {
+    result is none and identical(self, old self)
+  }
+
   claim if result is some(text) {
-    (old @outboxes).get(pack) is some(before)
+    (old @outboxes).get(seat.pack) is some(before)
       and text.bytes == before.contents()
-      and @outboxes.get(pack) is some(after)
+      and @outboxes.get(seat.pack) is some(after)
       and after.is_empty()
   }
 
-  edit outbox = @outboxes.get(pack) else panic("the pack isn't signed in")
+  if not @holds(seat) { return none }
+  edit outbox = @outboxes.get(seat.pack) else panic("the pack isn't signed in")
   outbox.take_text()
+}
+
+pub fn Packs.discard_output(edit self, pack: Name) {
+  claim @outboxes.get(pack) is some(own) and own.is_empty() and only_changes(pack, old self, self)
+
+  edit outbox = @outboxes.get(pack) else panic("the pack isn't signed in")
+  outbox = Outbox()
 }

@@ -1,7 +1,22 @@
+fn Packs.seat(edit self, pack: Name, has_key: Bool) -> Seat {
+  :accepted(seat) = @sign_in(pack, has_key) else panic("it wasn't let in")
+  seat
+}
+
 test "there's room for a thousand packs" {
   var packs = new()
-  for number in 0..1000 { expect packs.sign_in("pack-{number}") == :accepted }
-  expect packs.sign_in("late") == :full
-  packs.sign_out("pack-7")
-  expect packs.sign_in("late") == :accepted
+  seats = List.filled_by(1000, number => packs.seat("pack-{number}", has_key: false))
+  expect packs.sign_in("late", has_key: false) == :full
+  packs.sign_out(seats[7])
+  _ = packs.seat("late", has_key: false)
+}
+
+test "a key takes a name over in a full station, and the old seat can do nothing" {
+  var packs = new(room: 1)
+  first = packs.seat("ann", has_key: true)
+  second = packs.seat("ann", has_key: true)
+  _ = packs.post([Notice { to: "ann", channel: "cams", event: :patched }])
+  expect not packs.holds(first) and packs.take_output(first) is none
+  packs.sign_out(first)
+  expect packs.take_output(second) == "patched cams\n"
 }

@@ -8,11 +8,11 @@ import server/rate
 import ./downlink { Downlink, write_timeout }
 import ./name { Name }
 import ./outbox
-import ./owner
+import ./owner { Call }
 import ./patch { Keys }
 import ./protocol { Goodbye, PackCommand, max_line_size }
-import ./roster { Roster }
-import ./station { Reply, Request }
+import ./roster { Roster, Seat }
+import ./station { Reply }
 
 // A pack with a dead battery or out of range closes nothing, so only its silence shows that it's
 // gone. Only a whole line counts, or one that dribbled bytes could keep a floor for good.
@@ -47,11 +47,21 @@ pub fn handle_connection(edit connection: Connection, tokens: config.Tokens, key
     if request is :console(_) { auth_throttle.verify_token_text returned :valid(_) }
   }
 
+  // With a patch, only a pack's own key gets its name. Without one, no name is taken over.
+  claim before Roster.sign_in(pack, has_key) {
+    has_key == (keys is not none)
+      and (keys is none
+        or any Keys.accepts(known, named, _) returned true {
+          identical(some(known), keys) and named == pack
+        })
+  }
+
   // Nor can a connection go around the owner, or around the claims below.
   claim never uses owner.Requests except [owner.ask]
   claim never uses ask_owner except [serve_pack, serve_console]
   claim never uses Roster except [serve_pack]
   claim never uses Roster.post
+  claim never uses Roster.discard_output
   claim never uses Roster.sign_out except [disconnect]
 
   connection.mark_idle()
@@ -85,20 +95,21 @@ fn identify(word: [u8], key: [u8], keys: Keys?) -> Name fails Goodbye {
 }
 
 // However a pack's connection ends, even in a panic, this is dropped, and that runs the cleanup.
-unique type SignedInPack { name: Name } cleanup disconnect(name)
+unique type SignedInPack { seat: Seat } cleanup disconnect(seat)
 
-// The name is freed last, so that a new pack of that name can't inherit this one's channels.
-fn disconnect(pack: Name) {
-  claim before owner.ask(request) { request == :pack(pack, :disconnect) }
+// The name is freed last, so that a new pack of that name can't inherit this one's channels. If the
+// name has been taken over, neither step does anything.
+fn disconnect(seat: Seat) {
+  claim before owner.ask(request) { request == :pack(seat, :disconnect) }
   claim before Roster.sign_out(freed) {
-    freed == pack and owner.ask(:pack(pack, :disconnect)) returned _
+    freed == seat and owner.ask(:pack(seat, :disconnect)) returned _
   }
 
-  claim Roster.sign_out(pack) called
+  claim Roster.sign_out(seat) called
 
   // This only goes unanswered once the owner has stopped, and the channels are gone with it.
-  _ = tasks.uncanceled(forever, () => owner.ask(:pack(pack, :disconnect)))
-  Roster.sign_out(pack)
+  _ = tasks.uncanceled(forever, () => owner.ask(:pack(seat, :disconnect)))
+  Roster.sign_out(seat)
 }
 
 // A pack is off its channels before anything waits for it to read.
@@ -109,8 +120,20 @@ fn handle_pack(edit connection: Connection, name: Name, has_key: Bool) fails End
     fail reason
   }
 
+  // Nothing waits for one that's been replaced, or a few stuck ones could keep the next pack out.
+  if goodbye is :replaced {
+    downlink.add(protocol.format_goodbye(goodbye))
+    downlink.send_what_fits()
+    if downlink.is_behind() { fail :aborted }
+    return
+  }
+
   downlink.finish()
   say_goodbye(edit connection, goodbye)
+}
+
+spec fn was_given(seat: Seat) -> Bool {
+  any Roster.sign_in returned :accepted(given) { given == seat }
 }
 
 // Whether the socket has been offered what's unsent, since the last wait for a line and since
@@ -133,20 +156,13 @@ fn serve_pack(
   proved require downlink.socket == connection.socket
 
   // A connection acts for just its own pack, and only once it has been given the name.
-  claim before ask_owner(request) {
-    request is :pack(from, _) and from == name and Roster.sign_in(name) returned :accepted
-  }
-
-  claim before Roster.take_output(whose) {
-    whose == name and Roster.sign_in(name) returned :accepted
-  }
+  claim before Roster.sign_in(whose, _) { whose == name and Roster.sign_in never called }
+  claim before ask_owner(request) { request is :pack(from, _) and was_given(from) }
+  claim before Roster.take_output(whose) { was_given(whose) }
 
   // It disconnects that pack as it ends, and no other.
-  claim after Roster.sign_in returned :accepted { disconnect(name) called }
-  claim if succeeds or fails {
-    (Roster.sign_in returned :accepted or disconnect never called)
-      and every disconnect(gone) returned _ { gone == name }
-  }
+  claim after Roster.sign_in returned :accepted(given) { disconnect(given) called }
+  claim before disconnect(gone) { was_given(gone) }
 
   // What's taken from its outbox is put in line for its socket before any more is taken.
   claim before Roster.take_output(_) {
@@ -175,41 +191,49 @@ fn serve_pack(
   claim never uses Connection.send
   claim never uses Downlink.finish
 
-  match Roster.sign_in(name) {
-    :accepted => {}
+  seat = match Roster.sign_in(name, has_key) {
+    :accepted(given) => given
     :name_taken => return :name_taken
     :full => return :station_full
   }
 
-  pack = SignedInPack { name }
+  pack = SignedInPack { seat }
   connection.idle_timeout = forever  // line_due takes its place.
-  var reply = protocol.format_reply(if has_key { ask_owner(:pack(name, :connect)) } else { :ok })
+  var reply = protocol.format_reply(if has_key { ask_owner(:pack(seat, :connect)) } else { :ok })
   var line_due = Clock.monotonic() + pack_idle_timeout
-  loop {
+  while Roster.holds(seat) {
     // The notices that a command caused go out before its reply. Others stay in the outbox while
     // the socket is full.
     if not reply.is_empty() or not downlink.is_behind() {
       if downlink.unsent.size > outbox.max_size { return :too_slow }
-      notices = Roster.take_output(pack.name) else return :too_slow
+      notices = Roster.take_output(pack.seat) else return :too_slow
       downlink.add(notices + replace(edit reply, ""))
     }
 
     downlink.send_what_fits()
     connection.mark_idle()
-    line = read_pack_line(edit connection, name, line_due, downlink.is_behind()) else continue
+    arrived = read_pack_line(edit connection, seat, line_due, downlink.is_behind()) catch reason {
+      if Roster.holds(seat) { fail reason }
+      none
+    }
+
+    line = arrived else continue
+    if not Roster.holds(seat) { break }  // Its flash mustn't even count toward the name's limit.
     line_due = Clock.monotonic() + pack_idle_timeout
 
     // The client may be speaking some other protocol, so nothing after a bad line is run.
     command = protocol.parse_pack_command(line) else return :bad_command
-    reply = protocol.format_reply(run_pack_command(name, command))
+    reply = protocol.format_reply(run_pack_command(seat, command))
   }
+
+  :replaced
 }
 
-// Returns none if it may be time to send something first. Fails with `:idle` once a line is
-// overdue.
+// Returns none if it may be time to send something first, or the name has been taken over. Fails
+// with `:idle` once a line is overdue.
 fn read_pack_line(
   edit connection: Connection,
-  pack: Name,
+  seat: Seat,
   due: MonotonicTime,
   is_behind: Bool,
 ) -> List<u8>? fails EndReason {
@@ -218,8 +242,8 @@ fn read_pack_line(
   tasks.limit_waits(if is_behind { write_retry } else { time_left }, () => {
     connection.read_line_or(
       max_line_size,
-      roster.output_added(pack),
-      () => not is_behind and Roster.has_output(pack),
+      roster.output_added(seat.pack),
+      () => not Roster.holds(seat) or (not is_behind and Roster.has_output(seat.pack)),
     )
   }) catch :idle {
     none
@@ -238,11 +262,11 @@ fn read_late_line(edit connection: Connection) -> List<u8> fails EndReason {
   tasks.limit_waits(last_look, () => connection.read_line(max_line_size))
 }
 
-fn run_pack_command(pack: Name, command: PackCommand) -> Reply fails EndReason {
+fn run_pack_command(seat: Seat, command: PackCommand) -> Reply fails EndReason {
   :action(action) = command else return :ok
-  if action is :flash(_) and not rate.spend(flash_rate, pack, 1) { return :refused(:too_fast) }
+  if action is :flash(_) and not rate.spend(flash_rate, seat.pack, 1) { return :refused(:too_fast) }
 
-  ask_owner(:pack(pack, action))
+  ask_owner(:pack(seat, action))
 }
 
 fn serve_console(edit connection: Connection, director: Str) fails EndReason {
@@ -280,7 +304,7 @@ fn serve_console(edit connection: Connection, director: Str) fails EndReason {
   }
 }
 
-fn ask_owner(request: Request) -> Reply fails EndReason {
+fn ask_owner(request: Call) -> Reply fails EndReason {
   claim before owner.ask(asked) { asked == request }
 
   owner.ask(request) else fail :draining

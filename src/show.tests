@@ -10,7 +10,7 @@ import ./link { Flashers, Link }
 import ./main
 import ./name { Name }
 import ./owner { Requests }
-import ./roster { Packs, Roster, SignIn }
+import ./roster { Packs, Roster, Seat, SignIn }
 
 const token = "5f0c1d7e9a4b2c68d3e1f70a9b8c4d52"
 const limits: List<(Text, Int)> = [("stage", 2), ("cams", 1)]
@@ -31,11 +31,18 @@ shared type Witness {
 }
 
 Witness is Roster {
-  fn sign_in(edit self, pack: Name) -> SignIn { @real.sign_in(pack) }
+  fn sign_in(edit self, pack: Name, has_key: Bool) -> SignIn { @real.sign_in(pack, has_key) }
 
-  fn sign_out(edit self, pack: Name) {
+  fn sign_out(edit self, seat: Seat) {
+    if @real.holds(seat) { expect not @presses.any(press => press.pack == seat.pack) }
+    @real.sign_out(seat)
+  }
+
+  fn holds(self, seat: Seat) -> Bool { @real.holds(seat) }
+
+  fn discard_output(edit self, pack: Name) {
     expect not @presses.any(press => press.pack == pack)
-    @real.sign_out(pack)
+    @real.discard_output(pack)
   }
 
   fn has_output(self, pack: Name) -> Bool {
@@ -44,7 +51,7 @@ Witness is Roster {
     @real.has_output(pack)
   }
 
-  fn take_output(edit self, pack: Name) -> Text? { @real.take_output(pack) }
+  fn take_output(edit self, seat: Seat) -> Text? { @real.take_output(seat) }
 
   fn post(edit self, notices: [Notice]) -> List<Name> {
     for notice in notices { @record(notice) }

@@ -22,7 +22,8 @@ pub type Order = list | cut(Text)
 
 pub type Request = pack(Name, Action) | console(Order)
 
-pub type Refusal = unknown_channel | not_member | not_patched | too_fast
+// A connection that's refused as `replaced` is sent `bye replaced`, and no error.
+pub type Refusal = unknown_channel | not_member | not_patched | too_fast | replaced
 pub type Reply = ok | listed(List<Listing>) | refused(Refusal)
 
 // The reply goes to whoever made the request.
