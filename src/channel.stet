@@ -12,7 +12,7 @@ pub type Standing = off | talking | waiting(place: Int)
 pub data Light { number: Int, from: Name, at: Moment }
 
 // A pack that gets `cut` was forced off by the director.
-pub type Event = standing(Standing) | cut | light(Light) | patched
+pub type Event = standing(Standing) | cut | light(Light) | patched | unpatched
 
 // Something that a pack has to be told.
 pub data Notice { to: Name, channel: Name, event: Event }
@@ -48,8 +48,9 @@ pub type Channel {
   }
   // With a patch, only the packs that are patched to it are members.
   claim every pack in @members { @admits(pack) }
-  claim every method { identical(@patched, old @patched) }
-  claim every method except [join, connect, leave] { @members == old @members }
+  claim every method except [patch, unpatch] { identical(@patched, old @patched) }
+  claim every method { (@patched is none) == (old @patched is none) }
+  claim every method except [join, connect, leave, unpatch] { @members == old @members }
   claim every method except [flash] { @light_count == old @light_count }
   claim every method { @name == old @name }
   claim every method { @limit == old @limit and nobody_overtakes(old @line, @line) }
@@ -74,7 +75,9 @@ pub spec fn tells_of_changes(before: Channel, after: Channel, notices: [Notice])
 
 pub spec fn tells_standing(notices: [Notice], pack: Name, channel: Name) -> Bool {
   any notice in notices {
-    notice.to == pack and notice.channel == channel and notice.event is :standing(_) | :cut
+    notice.to == pack
+      and notice.channel == channel
+      and notice.event is :standing(_) | :cut | :unpatched
   }
 }
 
@@ -93,6 +96,8 @@ pub spec fn Channel.bears_out(self, notice: Notice) -> Bool {
     :cut => @stands(notice.to, :off)
     :light(light) => @members.has(notice.to) and light.number == @light_count
     :patched => @is_patched(notice.to) and @members.has(notice.to)
+    :unpatched =>
+      not @admits(notice.to) and not @members.has(notice.to) and @stands(notice.to, :off)
   }
 }
 
@@ -175,6 +180,45 @@ pub fn Channel.leave(edit self, pack: Name) -> List<Notice> {
 
   notices = @release(pack)
   @members.swap_remove(pack)
+  notices
+}
+
+pub fn Channel.patch(edit self, pack: Name) {
+  claim every other: Name {
+    @is_patched(other) == ((other == pack and @patched is not none) or (old self).is_patched(other))
+  }
+
+  claim @line == old @line
+
+  if edit @patched is some(packs) { packs.add(pack) }
+}
+
+// The pack is told just `unpatched`, whatever it loses, and even if it had left the channel.
+pub fn Channel.unpatch(edit self, pack: Name, is_online: Bool) -> List<Notice> {
+  proved require @is_patched(pack)
+  claim every other: Name {
+    @is_patched(other) == (other != pack and (old self).is_patched(other))
+      and @members.has(other) == (other != pack and (old @members).has(other))
+  }
+
+  claim @line == (old @line).filter(other => other != pack)
+  claim every notice in result { @bears_out(notice) }
+  claim every notice in result {
+    if notice.to == pack {
+      notice.event is :unpatched
+    } else {
+      notice.event is :standing(_) and (old @line).has(notice.to)
+    }
+  }
+
+  claim result.count(notice => notice.to == pack)
+    == if is_online or (old @members).has(pack) { 1 } else { 0 }
+  claim tells_of_changes(old self, self, result)
+
+  is_told = is_online or @members.has(pack)
+  var notices = @leave(pack).filter(notice => notice.to != pack)
+  if edit @patched is some(packs) { packs.swap_remove(pack) }
+  if is_told { notices.push(@notice(pack, :unpatched)) }
   notices
 }
 

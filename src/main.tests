@@ -1120,3 +1120,67 @@ test "a takeover doesn't give a pack a new burst of flashes" {
     expect 100 <= receive("cam2").lines().size <= 110  // It earns a few in between.
   })
 }
+
+test "an unpatch takes a pack off just that channel, until it's patched again" {
+  with_patch(act_one, () => {
+    sign_in(["sm", "cam1", "cam2"])
+    press_in_turn("stage", ["sm"])
+    press_in_turn("cams", ["sm", "cam1", "cam2"])
+    connect_console()
+    expect send("console", "unpatch sm cams\n") == "ok\n"
+    expect ["sm", "cam1", "cam2"].map(receive)
+      == ["unpatched cams\n", "talking cams\n", "waiting cams 1\n"]
+    expect send("console", "list\n").contains("talking stage sm\n")
+    expect send("sm", "talk cams\njoin cams\n") == "error not_member\nerror not_patched\n"
+    expect send("cam1", "flash cams\n") == "light cams 1 cam1\nok\n"
+    expect receive("sm") == ""
+
+    close("sm")
+    expect send("sm", greeting("sm")) == "patched stage\nok\n"
+    expect send("console", "patch sm cams\n") == "ok\n"
+    expect receive("sm") == "patched cams\n"
+    _ = send("cam1", "flash cams\n")
+    expect receive("sm") == "light cams 2 cam1\n"
+  })
+}
+
+test "a pack that has left a channel is told when it's unpatched, and is back when it's patched" {
+  with_patch(act_one, () => {
+    sign_in(["cam1"])
+    connect_console()
+    expect send("cam1", "leave cams\n") == "ok\n"
+    expect send("console", "unpatch cam1 cams\npatch cam1 cams\n") == "ok\nok\n"
+    expect send("cam1", "talk cams\n") == "unpatched cams\npatched cams\ntalking cams\nok\n"
+  })
+}
+
+test "each change to the patch is logged with the console's name, and nothing else is" {
+  with_patch(act_one, () => {
+    connect_console()
+    since = checkpoint()
+    _ = send("console", "patch spare stage\nunpatch cam2 cams\n".repeat(2))
+    expect send("console", "patch key0000000000001 cams\npatch sm key0000000000001\n")
+      == "error unknown_pack\nerror unknown_channel\n"
+    expect since.log_lines() == [`"dee" patched spare to stage`, `"dee" unpatched cam2 from cams`]
+  })
+}
+
+test "only a console may change the patch" {
+  with_patch(act_one, () => {
+    sign_in(["sm", "cam1"])
+    order = each("patch cam1 stage", "unpatch cam1 cams")
+    expect_goodbye("sm", "{order}\n", "bad_command")
+    expect_goodbye("stranger", "{order}\n", "bad_command")
+    expect send("cam1", "join stage\njoin cams\n") == "error not_patched\nok\n"
+  })
+}
+
+test "without a patch, the console can't change it" {
+  with_station(() => {
+    connect("ann", ["cams"])
+    connect_console()
+    expect send("console", "patch ann cams\nunpatch ann cams\npatch a/ nowhere\n")
+      == "error no_patch\n".repeat(3)
+    expect send("ann", "talk cams\n") == "talking cams\nok\n"
+  })
+}

@@ -63,7 +63,7 @@ pub fn Outbox.add(edit self, notice: Notice) {
   if @has_overflowed { return }
   match notice.event {
     :standing(:waiting(place)) => @places[notice.channel] = place
-    :standing(:talking | :off) | :cut => {
+    :standing(:talking | :off) | :cut | :unpatched => {
       @places.swap_remove(notice.channel)
       @lines.add(protocol.format_event(notice.channel, notice.event))
     }

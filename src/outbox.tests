@@ -24,6 +24,15 @@ test "an old place isn't sent after newer news of that channel" {
   expect outbox.take_text() == "talking stage\noff cams\n"
 }
 
+test "an unpatch comes after the lights that were due, and no place follows it" {
+  var outbox = Outbox()
+  outbox.tell("cams", :standing(:waiting(2)))
+  outbox.tell("stage", :standing(:waiting(1)))
+  outbox.tell("cams", light(1))
+  outbox.tell("cams", :unpatched)
+  expect outbox.take_text() == "light cams 1 bo\nunpatched cams\nwaiting stage 1\n"
+}
+
 test "nothing is sent after an overflow" {
   var outbox = Outbox()
   for number in 1..20_000 { outbox.tell("stage", light(number)) }

@@ -51,6 +51,8 @@ pub spec fn gives_order(line: [u8], order: Order) -> Bool {
   match order {
     :list => line.word_list() == ["list".bytes]
     :cut(channel) => line.word_list() == ["cut".bytes, channel.bytes]
+    :patch(pack, channel) => line.word_list() == ["patch".bytes, pack.bytes, channel.bytes]
+    :unpatch(pack, channel) => line.word_list() == ["unpatch".bytes, pack.bytes, channel.bytes]
   }
 }
 
@@ -61,13 +63,15 @@ pub fn parse_console_command(line: [u8]) -> ConsoleCommand? {
     ["ping"] => :ping
     ["list"] => :order(:list)
     ["cut", channel] => :order(:cut(channel))
+    ["patch", pack, channel] => :order(:patch(pack, channel))
+    ["unpatch", pack, channel] => :order(:unpatch(pack, channel))
     else => none
   }
 }
 
 pub fn format_reply(reply: Reply) -> Text {
   match reply {
-    :ok => "ok\n"
+    :ok | :unchanged => "ok\n"
     :listed(listings) => "{listings.map(format_listing).join("")}ok\n"
     :refused(refusal) => "error {refusal.name}\n"
   }
@@ -94,6 +98,7 @@ pub spec fn event_line(channel: Name, event: Event) -> [u8] {
     :standing(:off) => "off ".bytes + channel.bytes + ['\n']
     :cut => "cut ".bytes + channel.bytes + ['\n']
     :patched => "patched ".bytes + channel.bytes + ['\n']
+    :unpatched => "unpatched ".bytes + channel.bytes + ['\n']
     :light(light) => {
       "light ".bytes
         + channel.bytes
@@ -115,6 +120,7 @@ pub fn format_event(channel: Name, event: Event) -> Text {
     :standing(:off) => "off {channel}\n"
     :cut => "cut {channel}\n"
     :patched => "patched {channel}\n"
+    :unpatched => "unpatched {channel}\n"
     :light(light) => "light {channel} {light.number} {light.from}\n"
   }
 }

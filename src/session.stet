@@ -12,7 +12,7 @@ import ./owner { Call }
 import ./patch { Keys }
 import ./protocol { Goodbye, PackCommand, max_line_size }
 import ./roster { Roster, Seat }
-import ./station { Reply }
+import ./station { Order, Reply }
 
 // A pack with a dead battery or out of range closes nothing, so only its silence shows that it's
 // gone. Only a whole line counts, or one that dribbled bytes could keep a floor for good.
@@ -41,7 +41,7 @@ pub fn room_for_packs() -> Size {
 // There are keys just if the station has a patch.
 pub fn handle_connection(edit connection: Connection, tokens: config.Tokens, keys: Keys?)
     fails EndReason {
-  // Nothing is listed or cut for a connection that hasn't given a valid token.
+  // Nothing is listed, cut or patched for a connection that hasn't given a valid token.
   claim never uses owner.ask except [ask_owner, disconnect]
   claim before ask_owner(request) {
     if request is :console(_) { auth_throttle.verify_token_text returned :valid(_) }
@@ -296,11 +296,17 @@ fn serve_console(edit connection: Connection, director: Str) fails EndReason {
       :order(order) => ask_owner(:console(order))
     }
 
-    if command is :order(:cut(channel)) and reply is :ok {
-      Log.line("{director} forced the talkers off {channel}")
-    }
-
+    if command is :order(order) and reply is :ok { log_change(director, order) }
     connection.send(protocol.format_reply(reply))
+  }
+}
+
+fn log_change(director: Str, order: Order) {
+  match order {
+    :list => {}
+    :cut(channel) => Log.line("{director} forced the talkers off {channel}")
+    :patch(pack, channel) => Log.line("{director} patched {pack} to {channel}")
+    :unpatch(pack, channel) => Log.line("{director} unpatched {pack} from {channel}")
   }
 }
 

@@ -69,7 +69,9 @@ fn Witness.record(edit self, notice: Notice) {
   found = @presses.find_where(press => press.pack == notice.to and press.channel == notice.channel)
   match (notice.event, found) {
     (:light(_) | :patched, _) => {}
-    (:cut | :standing(:off), _) => _ = @presses.remove(found else panic("it wasn't pressing"))
+    (:unpatched, none) => {}
+    (:cut | :unpatched | :standing(:off), _) =>
+      _ = @presses.remove(found else panic("it wasn't pressing"))
     (:standing(standing), some(index)) => @presses[index].standing = standing
     (:standing(standing), none) => {
       @presses.push(Press { pack: notice.to, channel: notice.channel, standing })

@@ -17,14 +17,27 @@ pub type Action =
   | flash(Text)
   | disconnect
 
-// What the console can ask for.
-pub type Order = list | cut(Text)
+// What the console can ask for. A pack that it names may not exist either.
+pub type Order =
+  | list
+  | cut(Text)
+  | patch(pack: Text, channel: Text)
+  | unpatch(pack: Text, channel: Text)
 
 pub type Request = pack(Name, Action) | console(Order)
 
 // A connection that's refused as `replaced` is sent `bye replaced`, and no error.
-pub type Refusal = unknown_channel | not_member | not_patched | too_fast | replaced
-pub type Reply = ok | listed(List<Listing>) | refused(Refusal)
+pub type Refusal =
+  | no_patch
+  | unknown_pack
+  | unknown_channel
+  | not_member
+  | not_patched
+  | too_fast
+  | replaced
+
+// `unchanged` is the `ok` for a patch or an unpatch that had nothing to do.
+pub type Reply = ok | unchanged | listed(List<Listing>) | refused(Refusal)
 
 // The reply goes to whoever made the request.
 pub data Outcome { reply: Reply = :ok, notices: List<Notice> = [] }
@@ -32,6 +45,7 @@ pub data Outcome { reply: Reply = :ok, notices: List<Notice> = [] }
 pub type Station {
   pub readonly channels: List<Channel> = [],
   pub readonly packs: List<Name> = [],  // the patch's packs in the file's order, if there's a patch
+  pub readonly online: Set<Name> = Set(),  // those of them that are connected
 }
   // A patch covers every channel, and lasts.
   claim every channel in @channels { (channel.patched is none) == @packs.is_empty() }
@@ -45,13 +59,18 @@ pub type Station {
 spec fn named_channel(request: Request) -> Text? {
   match request {
     :pack(_, :join(name) | :leave(name) | :talk(name) | :flash(name)) => name
-    :console(:cut(name)) => name
+    :console(:cut(name) | :patch(_, name) | :unpatch(_, name)) => name
     :pack(_, :connect | :release | :disconnect) | :console(:list) => none
   }
 }
 
 // Why a request has to be refused, if it does.
-spec fn refusal_of(channels: [Channel], request: Request) -> Refusal? {
+spec fn refusal_of(channels: [Channel], packs: [Name], request: Request) -> Refusal? {
+  if request is :console(:patch(pack, _) | :unpatch(pack, _)) {
+    if packs.is_empty() { return :no_patch }
+    if every known in packs { known != pack } { return :unknown_pack }
+  }
+
   name = named_channel(request) else return none
   if every channel in channels { channel.name != name } { return :unknown_channel }
   match request {
@@ -67,7 +86,40 @@ spec fn refusal_of(channels: [Channel], request: Request) -> Refusal? {
   }
 }
 
-spec fn is_member_after(channel: Channel, request: Request, pack: Name) -> Bool {
+// Whether a request adds this channel to this pack's patch, which didn't have it.
+spec fn Station.patches(self, channel: Channel, request: Request, pack: Name) -> Bool {
+  request is :console(:patch(whom, name))
+    and whom == pack
+    and name == channel.name
+    and @packs.has(pack)
+    and not channel.admits(pack)
+}
+
+// Whether a request takes this channel from this pack's patch, which had it.
+spec fn Station.unpatches(self, channel: Channel, request: Request, pack: Name) -> Bool {
+  request is :console(:unpatch(whom, name))
+    and whom == pack
+    and name == channel.name
+    and @packs.has(pack)
+    and channel.is_patched(pack)
+}
+
+spec fn Station.is_patched_after(self, channel: Channel, request: Request, pack: Name) -> Bool {
+  @patches(channel, request, pack)
+    or (channel.is_patched(pack) and not @unpatches(channel, request, pack))
+}
+
+spec fn Station.is_online_after(self, request: Request, pack: Name) -> Bool {
+  match request {
+    :pack(from, :connect) if from == pack => true
+    :pack(from, :disconnect) if from == pack => false
+    else => @online.has(pack)
+  }
+}
+
+spec fn Station.is_member_after(self, channel: Channel, request: Request, pack: Name) -> Bool {
+  if @patches(channel, request, pack) { return @online.has(pack) }
+  if @unpatches(channel, request, pack) { return false }
   match request {
     :pack(from, :connect) if from == pack and channel.is_patched(pack) => true
     :pack(from, :join(name)) if from == pack and name == channel.name => channel.admits(pack)
@@ -77,7 +129,7 @@ spec fn is_member_after(channel: Channel, request: Request, pack: Name) -> Bool 
   }
 }
 
-spec fn line_after(channel: Channel, request: Request) -> [Name] {
+spec fn Station.line_after(self, channel: Channel, request: Request) -> [Name] {
   line = channel.line
   match request {
     :pack(pack, :talk(name)) if name == channel.name => {
@@ -86,6 +138,7 @@ spec fn line_after(channel: Channel, request: Request) -> [Name] {
     :pack(pack, :leave(name)) if name == channel.name => line.filter(other => other != pack)
     :pack(pack, :release | :disconnect) => line.filter(other => other != pack)
     :console(:cut(name)) if name == channel.name => line[min(channel.limit, line.size)..]
+    :console(:unpatch(_, _)) => line.filter(pack => not @unpatches(channel, request, pack))
     else => line
   }
 }
@@ -95,23 +148,37 @@ spec fn makes_light(channel: Channel, request: Request) -> Bool {
 }
 
 // Whether a request did just what it should to a channel, which may be nothing.
-pub spec fn is_applied(before: Channel, request: Request, after: Channel) -> Bool {
+pub spec fn Station.is_applied(self, before: Channel, request: Request, after: Channel) -> Bool {
   after.name == before.name
     and after.limit == before.limit
-    and identical(after.patched, before.patched)
-    and after.line == line_after(before, request)
+    and (after.patched is none) == (before.patched is none)
+    and after.line == @line_after(before, request)
     and after.light_count == before.light_count + (if makes_light(before, request) { 1 } else { 0 })
     and every pack: Name {
-      after.members.has(pack) == is_member_after(before, request, pack)
+      after.members.has(pack) == @is_member_after(before, request, pack)
+        and after.is_patched(pack) == @is_patched_after(before, request, pack)
     }
 }
 
 // Whether a notice is about this channel, is true, and is for one of its members. A light needs a
-// flash, and a pack is told `cut` just when the director has forced it off. Only `patched` may be
-// for a pack that wasn't a member.
-spec fn is_warranted(notice: Notice, before: Channel, request: Request, after: Channel) -> Bool {
+// flash, and a pack is told `cut` just when the director has forced it off. Only news of its patch
+// may be for a pack that wasn't a member.
+spec fn Station.is_warranted(
+  self,
+  notice: Notice,
+  before: Channel,
+  request: Request,
+  after: Channel,
+) -> Bool {
   if notice.event is :patched {
-    return after.bears_out(notice) and request == :pack(notice.to, :connect)
+    return after.bears_out(notice)
+      and (request == :pack(notice.to, :connect) or @patches(before, request, notice.to))
+  }
+
+  if notice.event is :unpatched {
+    return after.bears_out(notice)
+      and @unpatches(before, request, notice.to)
+      and (@online.has(notice.to) or before.members.has(notice.to))
   }
 
   is_cut = request is :console(:cut(name)) and name == before.name
@@ -172,19 +239,73 @@ fn patched_to(channel: Name, patch: Patch) -> Set<Name> {
 
 pub fn Station.handle(edit self, request: Request, now: Moment) -> Outcome {
   claim @channels.size == old @channels.size
-  claim every i in 0..@channels.size { is_applied((old @channels)[i], request, @channels[i]) }
+  claim every i in 0..@channels.size {
+    (old self).is_applied((old @channels)[i], request, @channels[i])
+  }
 
   // A fair request is never refused, and one that's refused changes nothing.
-  claim match refusal_of(old @channels, request) {
+  claim match refusal_of(old @channels, @packs, request) {
     some(refusal) => {
       result.reply == :refused(refusal) and result.notices.is_empty() and identical(self, old self)
     }
-    none => if request is :console(:list) {
-      result.reply is :listed(_)
-    } else {
-      result.reply is :ok
+    none => match request {
+      :console(:list) => result.reply is :listed(_)
+      :console(:patch(_, _) | :unpatch(_, _)) => result.reply is :ok | :unchanged
+      else => result.reply is :ok
     }
   }
+
+  claim every pack: Name {
+    @online.has(pack) == (old self).is_online_after(request, pack)
+  }
+
+  // Only a console changes the patch.
+  claim if request is :pack(_, _) {
+    every i, before in old @channels {
+      every pack: Name { @channels[i].admits(pack) == before.admits(pack) }
+    }
+  }
+
+  // With a patch, nobody talks, waits, flashes or is sent a light without being patched.
+  claim if not @packs.is_empty() {
+    (every channel in @channels {
+      every pack in channel.line { channel.is_patched(pack) }
+    })
+      and every notice in result.notices {
+        if notice.event is :light(light) {
+          any channel in @channels {
+            channel.name == notice.channel
+              and channel.is_patched(notice.to)
+              and channel.is_patched(light.from)
+          }
+        }
+      }
+  }
+
+  // A change to the patch is `ok`, and a connected pack is told of it once, and of nothing else.
+  claim every channel in old @channels {
+    every pack: Name {
+      if (old self).patches(channel, request, pack)
+          or (old self).unpatches(channel, request, pack) {
+        result.reply is :ok
+          and (not @online.has(pack) or result.notices.count(notice => notice.to == pack) == 1)
+          and every notice in result.notices {
+            notice.to != pack or notice.event is :patched | :unpatched
+          }
+      }
+    }
+  }
+
+  // If there's nothing to change, nobody is told anything.
+  claim if request is :console(:patch(_, _) | :unpatch(_, _)) and result.reply is :ok {
+    any channel in old @channels {
+      any pack in @packs {
+        (old self).patches(channel, request, pack) or (old self).unpatches(channel, request, pack)
+      }
+    }
+  }
+
+  claim if result.reply is :unchanged { result.notices.is_empty() and identical(self, old self) }
 
   // Whatever a pack asks for, no other loses its membership, or its floor or place to a later one.
   claim if request is :pack(pack, _) {
@@ -207,7 +328,7 @@ pub fn Station.handle(edit self, request: Request, now: Moment) -> Outcome {
 
   claim every notice in result.notices {
     any i in 0..@channels.size {
-      is_warranted(notice, (old @channels)[i], request, @channels[i])
+      (old self).is_warranted(notice, (old @channels)[i], request, @channels[i])
     }
   }
 
@@ -262,7 +383,26 @@ fn Station.carry_out(edit self, request: Request, now: Moment) -> Outcome {
     :pack(pack, action) => Outcome { notices: @act(pack, action, now) }
     :console(:cut(name)) => Outcome { notices: @channels[@find(name)].cut() }
     :console(:list) => Outcome { reply: :listed(@channels.map(channel => channel.listing())) }
+    :console(:patch(pack, name)) => @patch(@find_pack(pack), @find(name))
+    :console(:unpatch(pack, name)) => @unpatch(@find_pack(pack), @find(name))
   }
+}
+
+fn Station.patch(edit self, pack: Name, index: Size) -> Outcome {
+  require index < @channels.size
+
+  edit channel = @channels[index]
+  if channel.is_patched(pack) { return Outcome { reply: :unchanged } }
+  channel.patch(pack)
+  Outcome { notices: if @online.has(pack) { channel.connect(pack) } else { [] } }
+}
+
+fn Station.unpatch(edit self, pack: Name, index: Size) -> Outcome {
+  require index < @channels.size
+
+  edit channel = @channels[index]
+  if not channel.is_patched(pack) { return Outcome { reply: :unchanged } }
+  Outcome { notices: channel.unpatch(pack, @online.has(pack)) }
 }
 
 fn Station.act(edit self, pack: Name, action: Action, now: Moment) -> List<Notice> {
@@ -283,11 +423,15 @@ fn Station.act(edit self, pack: Name, action: Action, now: Moment) -> List<Notic
 fn Station.connect(edit self, pack: Name) -> List<Notice> {
   claim @channels.size == old @channels.size
   claim every i in 0..@channels.size {
-    is_applied((old @channels)[i], :pack(pack, :connect), @channels[i])
+    (old self).is_applied((old @channels)[i], :pack(pack, :connect), @channels[i])
   }
 
   claim result == (old @channels).flat_map(channel => patched_notices(channel, pack))
+  claim every other: Name {
+    @online.has(other) == (other == pack or (old @online).has(other))
+  }
 
+  @online.add(pack)
   var notices = List<Notice>()
   for edit channel in @channels { notices.append(channel.connect(pack)) }
   notices
@@ -296,15 +440,17 @@ fn Station.connect(edit self, pack: Name) -> List<Notice> {
 fn Station.release(edit self, pack: Name) -> List<Notice> {
   claim @channels.size == old @channels.size
   claim every i in 0..@channels.size {
-    is_applied((old @channels)[i], :pack(pack, :release), @channels[i])
+    (old self).is_applied((old @channels)[i], :pack(pack, :release), @channels[i])
       and tells_of_changes((old @channels)[i], @channels[i], result)
   }
 
   claim every notice in result {
     any i in 0..@channels.size {
-      is_warranted(notice, (old @channels)[i], :pack(pack, :release), @channels[i])
+      (old self).is_warranted(notice, (old @channels)[i], :pack(pack, :release), @channels[i])
     }
   }
+
+  claim identical(@online, old @online)
 
   var notices = List<Notice>()
   for edit channel in @channels { notices.append(channel.release(pack)) }
@@ -315,13 +461,13 @@ fn Station.release(edit self, pack: Name) -> List<Notice> {
 pub fn Station.disconnect(edit self, pack: Name) -> List<Notice> {
   claim @channels.size == old @channels.size
   claim every i in 0..@channels.size {
-    is_applied((old @channels)[i], :pack(pack, :disconnect), @channels[i])
+    (old self).is_applied((old @channels)[i], :pack(pack, :disconnect), @channels[i])
       and tells_of_changes((old @channels)[i], @channels[i], result)
   }
 
   claim every notice in result {
     any i in 0..@channels.size {
-      is_warranted(notice, (old @channels)[i], :pack(pack, :disconnect), @channels[i])
+      (old self).is_warranted(notice, (old @channels)[i], :pack(pack, :disconnect), @channels[i])
     }
   }
 
@@ -330,6 +476,11 @@ pub fn Station.disconnect(edit self, pack: Name) -> List<Notice> {
     if (old self).is_rid_of(other) { @is_rid_of(other) }
   }
 
+  claim every other: Name {
+    @online.has(other) == (other != pack and (old @online).has(other))
+  }
+
+  @online.swap_remove(pack)
   var notices = List<Notice>()
   for edit channel in @channels { notices.append(channel.leave(pack)) }
   notices
@@ -337,4 +488,9 @@ pub fn Station.disconnect(edit self, pack: Name) -> List<Notice> {
 
 fn Station.find(self, name: Str) -> Size fails Refusal {
   @channels.find_where(channel => channel.name == name) else fail :unknown_channel
+}
+
+fn Station.find_pack(self, name: Str) -> Name fails Refusal {
+  if @packs.is_empty() { fail :no_patch }
+  @packs.first_where(pack => pack == name) else fail :unknown_pack
 }
