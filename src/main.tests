@@ -1165,22 +1165,67 @@ test "each change to the patch is logged with the console's name, and nothing el
   })
 }
 
-test "only a console may change the patch" {
+test "only a console may list or change the patch" {
   with_patch(act_one, () => {
     sign_in(["sm", "cam1"])
-    order = each("patch cam1 stage", "unpatch cam1 cams")
+    order = each("packs", "patch cam1 stage", "unpatch cam1 cams")
     expect_goodbye("sm", "{order}\n", "bad_command")
     expect_goodbye("stranger", "{order}\n", "bad_command")
     expect send("cam1", "join stage\njoin cams\n") == "error not_patched\nok\n"
   })
 }
 
-test "without a patch, the console can't change it" {
+test "without a patch, the console can't list or change it" {
   with_station(() => {
     connect("ann", ["cams"])
     connect_console()
-    expect send("console", "patch ann cams\nunpatch ann cams\npatch a/ nowhere\n")
-      == "error no_patch\n".repeat(3)
+    expect send("console", "packs\npatch ann cams\nunpatch ann cams\npatch a/ nowhere\n")
+      == "error no_patch\n".repeat(4)
     expect send("ann", "talk cams\n") == "talking cams\nok\n"
+  })
+}
+
+test "the console lists the patch, with who is online and who is in each channel" {
+  with_patch(act_one, () => {
+    sign_in(["sm", "cam1"])
+    expect send("sm", "leave cams\n") == "ok\n"
+    connect_console()
+    expect send(
+      "console",
+      "patch spare stage\nunpatch cam2 cams\npatch sm cams\nunpatch cam1 stage\n",
+    ) == "ok\n".repeat(4)
+    expect ["sm", "cam1"].map(receive) == ["", ""]
+    expect send("console", "packs\n") == """
+      pack sm online
+      patched sm stage in
+      patched sm cams out
+      pack cam1 online
+      patched cam1 cams in
+      pack cam2 offline
+      pack spare offline
+      patched spare stage out
+      ok
+
+      """
+
+    expect send("sm", "join cams\n") == "ok\n"
+    expect send("spare", greeting("spare")) == "patched stage\nok\n"
+    expect send("console", "patch guest nowhere\nunpatch sm nowhere\n")
+      == "error unknown_pack\nerror unknown_channel\n"
+  })
+}
+
+test "a pack is online through a takeover, and offline once it has closed or fallen silent" {
+  with_patch(act_one, () => {
+    sign_in(["spare"])
+    expect send("second", greeting("spare")) == "ok\n"
+    close("spare")
+    connect_console()
+    expect send("console", "packs\n").ends_with("pack spare online\nok\n")
+
+    if each(true, false) { close("second") } else { wait(10s) }
+    wait(100ms)
+    expect send("console", "patch spare cams\npacks\n")
+      .ends_with("pack spare offline\npatched spare cams out\nok\n")
   })
 }

@@ -1,7 +1,7 @@
 // The lines that clients and the station send each other. README.md describes them.
 import ./channel { Event, Listing }
 import ./name { Name }
-import ./station { Action, Order, Reply }
+import ./station { Action, Order, PackListing, Reply }
 
 pub const max_line_size = 256
 
@@ -50,6 +50,7 @@ pub fn parse_pack_command(line: [u8]) -> PackCommand? {
 pub spec fn gives_order(line: [u8], order: Order) -> Bool {
   match order {
     :list => line.word_list() == ["list".bytes]
+    :packs => line.word_list() == ["packs".bytes]
     :cut(channel) => line.word_list() == ["cut".bytes, channel.bytes]
     :patch(pack, channel) => line.word_list() == ["patch".bytes, pack.bytes, channel.bytes]
     :unpatch(pack, channel) => line.word_list() == ["unpatch".bytes, pack.bytes, channel.bytes]
@@ -62,6 +63,7 @@ pub fn parse_console_command(line: [u8]) -> ConsoleCommand? {
   match (try line.utf8()).words().list() {
     ["ping"] => :ping
     ["list"] => :order(:list)
+    ["packs"] => :order(:packs)
     ["cut", channel] => :order(:cut(channel))
     ["patch", pack, channel] => :order(:patch(pack, channel))
     ["unpatch", pack, channel] => :order(:unpatch(pack, channel))
@@ -73,6 +75,7 @@ pub fn format_reply(reply: Reply) -> Text {
   match reply {
     :ok | :unchanged => "ok\n"
     :listed(listings) => "{listings.map(format_listing).join("")}ok\n"
+    :listed_packs(listings) => "{listings.map(format_pack).join("")}ok\n"
     :refused(refusal) => "error {refusal.name}\n"
   }
 }
@@ -84,6 +87,18 @@ fn format_listing(listing: Listing) -> Text {
   for index, pack in listing.waiting { text.add("waiting {channel} {index + 1} {pack}\n") }
   for light in listing.lights {
     text.add("flashed {channel} {light.number} {light.from} {light.at.seconds()}\n")
+  }
+
+  text
+}
+
+fn format_pack(listing: PackListing) -> Text {
+  pack = listing.name
+  var text = "pack {pack} {if listing.is_online { "online" } else { "offline" }}\n"
+  for membership in listing.channels {
+    text.add(
+      "patched {pack} {membership.channel} {if membership.is_member { "in" } else { "out" }}\n"
+    )
   }
 
   text

@@ -303,7 +303,7 @@ fn serve_console(edit connection: Connection, director: Str) fails EndReason {
 
 fn log_change(director: Str, order: Order) {
   match order {
-    :list => {}
+    :list | :packs => {}
     :cut(channel) => Log.line("{director} forced the talkers off {channel}")
     :patch(pack, channel) => Log.line("{director} patched {pack} to {channel}")
     :unpatch(pack, channel) => Log.line("{director} unpatched {pack} from {channel}")

@@ -20,6 +20,7 @@ pub type Action =
 // What the console can ask for. A pack that it names may not exist either.
 pub type Order =
   | list
+  | packs
   | cut(Text)
   | patch(pack: Text, channel: Text)
   | unpatch(pack: Text, channel: Text)
@@ -37,7 +38,16 @@ pub type Refusal =
   | replaced
 
 // `unchanged` is the `ok` for a patch or an unpatch that had nothing to do.
-pub type Reply = ok | unchanged | listed(List<Listing>) | refused(Refusal)
+pub type Reply =
+  | ok
+  | unchanged
+  | listed(List<Listing>)
+  | listed_packs(List<PackListing>)
+  | refused(Refusal)
+
+// What the console is shown of a pack, and of each channel that it's patched to.
+pub data PackListing { name: Name, is_online: Bool, channels: List<Membership> }
+pub data Membership { channel: Name, is_member: Bool }
 
 // The reply goes to whoever made the request.
 pub data Outcome { reply: Reply = :ok, notices: List<Notice> = [] }
@@ -60,12 +70,13 @@ spec fn named_channel(request: Request) -> Text? {
   match request {
     :pack(_, :join(name) | :leave(name) | :talk(name) | :flash(name)) => name
     :console(:cut(name) | :patch(_, name) | :unpatch(_, name)) => name
-    :pack(_, :connect | :release | :disconnect) | :console(:list) => none
+    :pack(_, :connect | :release | :disconnect) | :console(:list | :packs) => none
   }
 }
 
 // Why a request has to be refused, if it does.
 spec fn refusal_of(channels: [Channel], packs: [Name], request: Request) -> Refusal? {
+  if request is :console(:packs) and packs.is_empty() { return :no_patch }
   if request is :console(:patch(pack, _) | :unpatch(pack, _)) {
     if packs.is_empty() { return :no_patch }
     if every known in packs { known != pack } { return :unknown_pack }
@@ -250,6 +261,7 @@ pub fn Station.handle(edit self, request: Request, now: Moment) -> Outcome {
     }
     none => match request {
       :console(:list) => result.reply is :listed(_)
+      :console(:packs) => result.reply is :listed_packs(_)
       :console(:patch(_, _) | :unpatch(_, _)) => result.reply is :ok | :unchanged
       else => result.reply is :ok
     }
@@ -321,6 +333,10 @@ pub fn Station.handle(edit self, request: Request, now: Moment) -> Outcome {
     identical(self, old self) and listings == @channels.map(channel => channel.listing())
   }
 
+  claim if result.reply is :listed_packs(listings) {
+    identical(self, old self) and listings == @packs.map(pack => @pack_listing(pack))
+  }
+
   // No pack is told of a floor or a place that it doesn't have, or of another channel's light.
   claim every notice in result.notices {
     any channel in @channels { channel.bears_out(notice) }
@@ -383,9 +399,30 @@ fn Station.carry_out(edit self, request: Request, now: Moment) -> Outcome {
     :pack(pack, action) => Outcome { notices: @act(pack, action, now) }
     :console(:cut(name)) => Outcome { notices: @channels[@find(name)].cut() }
     :console(:list) => Outcome { reply: :listed(@channels.map(channel => channel.listing())) }
+    :console(:packs) => {
+      if @packs.is_empty() { fail Refusal.no_patch }
+      Outcome { reply: :listed_packs(@packs.map(pack => @pack_listing(pack))) }
+    }
     :console(:patch(pack, name)) => @patch(@find_pack(pack), @find(name))
     :console(:unpatch(pack, name)) => @unpatch(@find_pack(pack), @find(name))
   }
+}
+
+fn Station.pack_listing(self, pack: Name) -> PackListing {
+  claim result.name == pack and result.is_online == @online.has(pack)
+  claim result.channels
+    == @channels
+      .filter(channel => channel.is_patched(pack))
+      .map(channel => Membership { channel: channel.name, is_member: channel.members.has(pack) })
+
+  var channels = List<Membership>()
+  for channel in @channels {
+    if channel.is_patched(pack) {
+      channels.push(Membership { channel: channel.name, is_member: channel.members.has(pack) })
+    }
+  }
+
+  PackListing { name: pack, is_online: @online.has(pack), channels }
 }
 
 fn Station.patch(edit self, pack: Name, index: Size) -> Outcome {
