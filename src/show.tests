@@ -4,7 +4,7 @@
 import sim
 import tasks
 import server/mailbox
-import server/scenarios { close, wait, write_bytes }
+import server/scenarios { close, wait, write_bytes, write_file }
 import ./channel { Notice, Standing }
 import ./link { Flashers, Link }
 import ./main
@@ -142,11 +142,12 @@ fn run_station() -> u8 {
   0
 }
 
-fn with_station(scene: fn()) {
+fn settings() -> List<Text> {
   channels = limits.map(((channel, limit)) => "{channel}:{limit}")
-  settings = ["CONSOLE_TOKENS=dee:{token}", "--listen", "127.0.0.1:8090", channels[0], channels[1]]
-  scenarios.run(run_station, settings: settings, scene)
+  ["CONSOLE_TOKENS=dee:{token}", "--listen", "127.0.0.1:8090", channels[0], channels[1]]
 }
+
+fn with_station(scene: fn()) { scenarios.run(run_station, settings: settings(), scene) }
 
 fn run_show(cast: [Text], moves: [Str]) {
   with_station(() => {
@@ -199,5 +200,89 @@ test "a pack whose connection panics gives up its floor and its name" {
     expect write_bytes("bo", "", 200ms).bytes().ends_with("talking cams\n")
     expect write_bytes("again", "pack {faulty_pack}\ntalk cams\n", 200ms).bytes()
       == "ok\nerror not_member\n".bytes
+  })
+}
+
+fn exchange(connection: Str, text: Str) -> Text {
+  write_bytes(connection, text, 200ms).bytes().utf8_lossy()
+}
+
+// Signs in three times, and leaves each connection open. Returns what each one heard.
+fn play_patched_pack(pack: Str) -> List<Text> {
+  moves = [
+    "flash cams\ntalk cams\n",
+    "join stage\ntalk stage\nflash stage\n",
+    "release\nflash cams\n",
+  ]
+  var heard = List<Text>()
+  for turn in 0..3 {
+    heard.push(exchange("{pack}-{turn}", "pack {pack} {token}\ntalk stage\n"))
+
+    // This races with its next sign-in.
+    heard[turn].add(write_bytes("{pack}-{turn}", moves[Sim.below(3)], 0s).bytes().utf8_lossy())
+  }
+
+  heard
+}
+
+fn play_patching_director(cast: [Text]) {
+  send("console", "console {token}\n")
+  for _ in 0..6 {
+    target = "{cast[Sim.below(cast.size)]} {limits[Sim.below(2)].0}"
+    orders = ["unpatch {target}\n", "patch {target}\n", "unpatch {target}\npatch {target}\n"]
+    _ = write_bytes("console", orders[Sim.below(3)], 0s)
+    wait([0ms, 1ms, 100ms][Sim.below(3)])
+  }
+}
+
+// Returns whether the connection was left patched to the channel.
+fn check_patched_link(heard: Str, channel: Str) -> Bool {
+  var is_patched = false, latest: Int? = none
+  for line in heard.lines() {
+    words = line.words().list()
+    if words.get(1) != channel { continue }
+    expect is_patched == (words[0] != "patched")
+    is_patched = words[0] != "unpatched"
+    if not is_patched { latest = none }
+    if words is ["light", _, digits, _] {
+      if latest is some(previous) { expect digits.to_int() == previous + 1 }
+      latest = digits.to_int()
+    }
+  }
+
+  is_patched
+}
+
+test "as packs take over and are repatched, each hears only of the channels that it's patched to" {
+  cast = packs[..3]
+  scenarios.run(run_station, autostart: false, () => {
+    write_file("patch.txt", cast.map(pack => "{pack} {token} stage cams\n").join(""))
+    scenarios.start(settings() + ["--patch", "patch.txt"])
+    always(
+      () => is_within_limits() and is_in_press_order() and Roster.are_lights_in_order,
+      () => {
+        (played, _) = simulate(only: [], () => {
+          tasks.all(() => tasks.map(cast, play_patched_pack), () => play_patching_director(cast))
+        })
+
+        wait(200ms)
+        listed = exchange("console", "packs\n")
+        for index, pack in cast {
+          for turn, earlier in played[index] {
+            heard = earlier + exchange("{pack}-{turn}", "")
+            expect heard.ends_with("bye replaced\n") == (turn < 2)
+            for (channel, _) in limits {
+              is_patched = check_patched_link(heard, channel)
+              if turn == 2 {
+                expect is_patched == listed.contains("patched {pack} {channel} in\n")
+              }
+            }
+          }
+        }
+
+        wait(11s)
+        expect Roster.presses.is_empty()
+      },
+    )
   })
 }

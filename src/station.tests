@@ -1,4 +1,4 @@
-// Compares the station with a plain model, which is written from SPEC.md and shares none of its
+// Compares the station with a plain model, which is written from the spec and shares none of its
 // code. It keeps the floor and the queue apart, and tells a pack whenever its standing has changed.
 import ./protocol
 
@@ -13,6 +13,9 @@ type Step =
   | release(Pack)
   | disconnect(Pack)
   | cut(Party)
+  | connect(Pack)
+  | patch(Pack, Party)
+  | unpatch(Pack, Party)
 
 type SmallLimit = Int where 1 <= it <= 3
 
@@ -23,6 +26,9 @@ data Model {
   floor: List<Pack> = [],
   queue: List<Pack> = [],
   flashes: Int = 0,
+  has_patch: Bool = false,
+  patched: List<Pack> = Pack.all,
+  online: List<Pack> = Pack.all,
 }
 
 fn Model.standing(self, pack: Pack) -> Text {
@@ -40,10 +46,25 @@ fn Model.remove(edit self, pack: Pack) {
   @members.retain(other => other != pack)
 }
 
-fn Model.refuses(self, step: Step) -> Bool {
+fn Model.refusal(self, step: Step) -> Refusal? {
   match step {
-    :talk(pack, party) | :flash(pack, party) => party == @party and not @members.has(pack)
-    else => false
+    :talk(pack, party) | :flash(pack, party) if party == @party and not @members.has(pack) =>
+      :not_member
+    :join(pack, party) if party == @party and not @patched.has(pack) => :not_patched
+    :patch(_, _) | :unpatch(_, _) if not @has_patch => :no_patch
+    else => none
+  }
+}
+
+fn Model.refuses(self, step: Step) -> Bool { @refusal(step) is not none }
+
+// A pack only connects to a station with a patch, and there it does nothing else until it has.
+fn Model.can_happen(self, step: Step) -> Bool {
+  match step {
+    :connect(pack) => not @online.has(pack) and @has_patch
+    :join(pack, _) | :leave(pack, _) | :talk(pack, _) | :flash(pack, _) | :release(pack) =>
+      @online.has(pack) or not @has_patch
+    else => true
   }
 }
 
@@ -55,7 +76,22 @@ fn Model.apply(edit self, step: Step) {
     :talk(pack, party) if party == @party and not @floor.has(pack) => _ = @queue.push_unique(pack)
     :flash(_, party) if party == @party => @flashes += 1
     :release(pack) => @let_go(pack)
-    :disconnect(pack) => @remove(pack)
+    :disconnect(pack) => {
+      @remove(pack)
+      @online.retain(other => other != pack)
+    }
+    :connect(pack) => {
+      @online.push(pack)
+      if @patched.has(pack) { @members.push(pack) }
+    }
+    :patch(pack, party) if party == @party and not @patched.has(pack) => {
+      @patched.push(pack)
+      if @online.has(pack) { @members.push(pack) }
+    }
+    :unpatch(pack, party) if party == @party => {
+      @remove(pack)
+      @patched.retain(other => other != pack)
+    }
     :cut(party) if party == @party => @floor.clear()
     else => {}
   }
@@ -66,6 +102,12 @@ fn Model.apply(edit self, step: Step) {
 // What a pack should be sent, when a step takes a channel from `was` to `now`.
 fn news(was: Model, step: Step, now: Model, pack: Pack) -> Text {
   if was.refuses(step) { return "" }
+  if now.online.has(pack) and was.patched.has(pack) and not now.patched.has(pack) {
+    return "unpatched {now.party}\n"
+  }
+
+  is_new = step == :connect(pack) or not was.patched.has(pack)
+  if now.online.has(pack) and now.patched.has(pack) and is_new { return "patched {now.party}\n" }
   if step == :cut(now.party) and was.floor.has(pack) { return "cut {now.party}\n" }
   if step is :flash(from, party) and party == now.party and now.members.has(pack) {
     return "light {party} {now.flashes} {from}\n"
@@ -84,6 +126,9 @@ fn request_for(step: Step) -> Request {
     :release(pack) => :pack(pack.name, :release)
     :disconnect(pack) => :pack(pack.name, :disconnect)
     :cut(party) => :console(:cut(party.name))
+    :connect(pack) => :pack(pack.name, :connect)
+    :patch(pack, party) => :console(:patch(pack.name, party.name))
+    :unpatch(pack, party) => :console(:unpatch(pack.name, party.name))
   }
 }
 
@@ -93,7 +138,7 @@ test "the station agrees with a plain model" (
   steps: List<Step>,
 ) {
   var station = Station { channels: [Channel("stage", limit), Channel("cams", 1)] }
-  var models = [Model { party: :stage, limit }, Model { party: :cams, limit: 1 }]
+  models = [Model { party: :stage, limit }, Model { party: :cams, limit: 1 }]
   for pack in Pack.all {
     for party in Party.all {
       _ = station.handle(request_for(:join(pack, party)), Moment.epoch())
@@ -101,13 +146,67 @@ test "the station agrees with a plain model" (
   }
 
   // Random steps alone would seldom build a long queue.
-  for step in pressed.map(((pack, party)) => Step.talk(pack, party)) + steps {
+  compare(station, models, pressed.map(((pack, party)) => Step.talk(pack, party)) + steps)
+}
+
+test "a station with a patch agrees with the model" (
+  limit: SmallLimit,
+  left_out: [(Pack, Party); 3],
+  pressed: List<(Pack, Party)>,
+  steps: List<Step>,
+) {
+  var patch: Patch = Map()
+  for pack in Pack.all {
+    parties = Party.all.filter(party => not left_out.has((pack, party)))
+    patch[pack.name] = Set.of(parties.map(party => Name(party.name)))
+  }
+
+  station = Station { channels: [Channel("stage", limit), Channel("cams", 1)] }.with_patch(patch)
+  models = Party.all.map(party => Model {
+    party,
+    limit: if party == :stage { limit } else { 1 },
+    members: [],
+    has_patch: true,
+    patched: Pack.all.filter(pack => not left_out.has((pack, party))),
+    online: [],
+  })
+
+  arrivals = Pack.all.map(pack => Step.connect(pack))
+  compare(
+    station,
+    models,
+    arrivals + pressed.map(((pack, party)) => Step.talk(pack, party)) + steps,
+  )
+}
+
+fn packs_reply(models: [Model]) -> Text {
+  if not models[0].has_patch { return "error no_patch\n" }
+  var text = ""
+  for pack in Pack.all {
+    text.add(
+      if models[0].online.has(pack) { "pack {pack} online\n" } else { "pack {pack} offline\n" }
+    )
+    for model in models.filter(model => model.patched.has(pack)) {
+      text.add(
+        "patched {pack} {model.party} " + if model.members.has(pack) { "in\n" } else { "out\n" }
+      )
+    }
+  }
+
+  text + "ok\n"
+}
+
+fn compare(take station: Station, take models: List<Model>, steps: [Step]) {
+  for step in steps {
+    if not models[0].can_happen(step) { continue }
     was = copy models
     for edit model in models { model.apply(step) }
 
     outcome = station.handle(request_for(step), Moment.epoch())
-    expected: Reply = if was.any(model => model.refuses(step)) {
-      :refused(:not_member)
+    expected: Reply = if (was[0].refusal(step) else was[1].refusal(step)) is some(refusal) {
+      :refused(refusal)
+    } else if step is :patch(_, _) | :unpatch(_, _) and was == models {
+      :unchanged
     } else {
       :ok
     }
@@ -121,6 +220,8 @@ test "the station agrees with a plain model" (
         == news(was[0], step, models[0], pack) + news(was[1], step, models[1], pack)
     }
 
+    expect protocol.format_reply(station.handle(:console(:packs), Moment.epoch()).reply)
+      == packs_reply(models)
     :listed(listings) = station.handle(:console(:list), Moment.epoch()).reply else panic("no list")
     for index, model in models {
       expect listings[index].talkers.join(" ") == model.floor.map(pack => pack.name).join(" ")
