@@ -17,6 +17,7 @@ pub fn run(initial: Station) {
   claim never uses answer except [take_call]
   claim never uses Station.handle except [answer]
   claim never uses Station.disconnect except [Station.handle, deliver]
+  claim never uses Station.with_patch
 
   var station = copy initial
   mailbox.serve(Requests, call => {
@@ -28,7 +29,7 @@ pub fn run(initial: Station) {
 }
 
 fn take_call(edit station: Station, call: Call) -> Reply {
-  // Nothing is done in a pack's name but for the connection that holds it now.
+  // Only the connection that holds a pack's name now can act in it.
   claim before answer(_, request) {
     match call {
       :console(order) => request == :console(order)
@@ -42,7 +43,8 @@ fn take_call(edit station: Station, call: Call) -> Reply {
     }
   }
 
-  // Any other call is carried out once, and gets that reply.
+  // The holder's call is carried out once, after a disconnect if it's a connect, and gets that
+  // reply.
   claim if Roster.holds returned false {
     answer never called
   } else {

@@ -160,9 +160,17 @@ fn serve_pack(
   claim before ask_owner(request) { request is :pack(from, _) and was_given(from) }
   claim before Roster.take_output(whose) { was_given(whose) }
 
+  // With a key, it's connected afresh before it's sent anything or asks for anything else.
+  claim before Roster.take_output(_) { not has_key or ask_owner returned _ }
+  claim before ask_owner(request) {
+    if has_key and ask_owner never called { request is :pack(_, :connect) }
+  }
+
   // It disconnects that pack as it ends, and no other.
   claim after Roster.sign_in returned :accepted(given) { disconnect(given) called }
-  claim before disconnect(gone) { was_given(gone) }
+  claim if succeeds or fails {
+    not any disconnect(gone) returned _ { not was_given(gone) }
+  }
 
   // What's taken from its outbox is put in line for its socket before any more is taken.
   claim before Roster.take_output(_) {

@@ -7,7 +7,8 @@ import ./channel {
 import ./name { Name }
 import ./patch { Patch }
 
-// What a pack can ask for. A Text is the name of a channel, which may not exist.
+// What a pack can ask for. A Text is the name of a channel, which may not exist. Its connection
+// asks for `connect` once the pack has given its key, and for `disconnect` as it ends.
 pub type Action =
   | connect
   | join(Text)
@@ -224,6 +225,7 @@ pub fn Station.add_channel(edit self, name: Name, limit: Limit) -> Bool {
 pub fn Station.with_patch(self, patch: Patch) -> Station {
   proved require not patch.is_empty()
   claim result.packs == patch.keys() and result.channels.size == @channels.size
+  claim result.online.is_empty() and every channel in result.channels { channel.members.is_empty() }
   claim every i, channel in result.channels {
     channel.name == @channels[i].name and channel.limit == @channels[i].limit and every pack: Name {
       channel.admits(pack) == (patch.get(pack) is some(names) and names.has(channel.name))
@@ -426,7 +428,11 @@ fn Station.pack_listing(self, pack: Name) -> PackListing {
 }
 
 fn Station.patch(edit self, pack: Name, index: Size) -> Outcome {
-  require index < @channels.size
+  proved require index < @channels.size and @packs.has(pack)
+  claim @channels.size == old @channels.size
+  claim every i, before in old @channels {
+    (old self).is_applied(before, :console(:patch(pack, (old @channels)[index].name)), @channels[i])
+  }
 
   edit channel = @channels[index]
   if channel.is_patched(pack) { return Outcome { reply: :unchanged } }
@@ -435,7 +441,15 @@ fn Station.patch(edit self, pack: Name, index: Size) -> Outcome {
 }
 
 fn Station.unpatch(edit self, pack: Name, index: Size) -> Outcome {
-  require index < @channels.size
+  proved require index < @channels.size and @packs.has(pack)
+  claim @channels.size == old @channels.size
+  claim every i, before in old @channels {
+    (old self).is_applied(
+      before,
+      :console(:unpatch(pack, (old @channels)[index].name)),
+      @channels[i],
+    )
+  }
 
   edit channel = @channels[index]
   if not channel.is_patched(pack) { return Outcome { reply: :unchanged } }
