@@ -1,5 +1,5 @@
 # Party line
-A base station for the beltpacks of a live show. Packs join channels over TCP, press talk and flash call lights. Each channel allows only so many talkers at once, and queues the rest. The director's console lists the channels, and can force their talkers off.
+A base station for the beltpacks of a live show. Packs join channels over TCP, press talk and flash call lights. Each channel allows only so many talkers at once, and queues the rest. The director's console lists the channels, and can force their talkers off. A patch can say which packs the show has, and which channels each is on.
 
 ## Running it
 Name each channel and its talker limit, and give the console a token.
@@ -10,9 +10,19 @@ Name each channel and its talker limit, and give the console a token.
 
 CONSOLE_TOKENS may hold several NAME:TOKEN pairs, with commas between them. **A token has 16 to 248 bytes, and no space.** If any pair breaks that, the station exits with code 2 before it listens, and says which is the first, counting from 1. It shows no token and no name.
 
-Nothing is saved. Packs have no password and nothing is encrypted, so keep the station on the show's own network. A client that keeps taking new names can flood a channel with lights, which gets members on slow links dropped, or fill every seat, so that no other pack gets in.
+Nothing is saved and nothing is encrypted, so keep the station on the show's own network. Without a patch, packs have no password, and a client that keeps taking new names can flood a channel with lights, which gets members on slow links dropped, or fill every seat, so that no other pack gets in.
 
 It takes 1,000 packs if it has 2 GB of memory and 2,048 file descriptors. If it has room for fewer, it says how many as it starts.
+
+### The patch
+`--patch FILE` is read once, at the start, and is never written. Each line is `NAME KEY CHANNEL...`, with spaces or tabs between the words. A key is 16 to 64 printable ASCII characters, with no space. Blank lines, and those that begin with `#`, are skipped.
+
+    # Act one
+    sm    key0000000000001 cams stage
+    cam1  key0000000000002 cams
+    spare key0000000000004
+
+A bad name or key, a repeated name or an unknown channel makes the station exit with code 2 before it listens. It gives the first bad line's number, and none of its words. It also exits with 2 if the file can't be read, or has no packs, or more than there's room for.
 
 ## The protocol
 Both sides send lines of words. Each command gets `ok`, `error REASON` or `bye REASON`, after any notices that it caused. This is a pack that finds the channel full, and then gets the floor:
@@ -33,6 +43,8 @@ Both sides send lines of words. Each command gets `ok`, `error REASON` or `bye R
 ### A pack
 Its first line is `pack NAME`. The names of packs and channels have 1 to 32 ASCII letters, digits, `-` or `_`. **A pack has to send a whole line at least every 10 seconds,** or it's taken for dead.
 
+With a patch, its first line is `pack NAME KEY`. It's at once a member of every channel that it's patched to, and is told `patched CHANNEL` for each before its `ok`. It may leave those and join them again, but can't join others. **If the name is already connected, the newcomer takes over.** The old connection loses its floors and places, and is sent `bye replaced` if its socket has room.
+
 | Command | What it does |
 |-|-|
 | `join CHANNEL` | Becomes a member |
@@ -49,6 +61,8 @@ Its first line is `pack NAME`. The names of packs and channels have 1 to 32 ASCI
 | `off CHANNEL` | You gave up the floor or your place |
 | `cut CHANNEL` | The director forced you off |
 | `light CHANNEL NUMBER PACK` | That pack flashed. Each channel numbers its lights from 1 |
+| `patched CHANNEL` | You're patched to it, and are now a member |
+| `unpatched CHANNEL` | You no longer are, and have lost any floor or place there |
 
 ### The console
 Its first line is `console TOKEN`. It can send `ping`, `cut CHANNEL` to force that channel's talkers off, and `list`. A list has each channel with its limit, and then its talkers, its queue, and its lights with their numbers and Unix times:
@@ -61,10 +75,25 @@ Its first line is `console TOKEN`. It can send `ping`, `cut CHANNEL` to force th
     < flashed cams 1 ann 1803891602
     < ok
 
-### Errors
-After `error`, no channel has changed. The reason is `unknown_channel`, `not_member` or `too_fast`.
+With a patch, it has three more commands. A change works on an offline pack too, is logged with the console's name, and lasts until the station stops.
 
-After `bye`, the station closes the connection. The reason is `bad_command`, `bad_token`, `try_later` (too many bad tokens), `name_taken`, `station_full`, `silent`, `too_slow` or `shutting_down`. NOTES.md has the limits behind these.
+| Command | What it does |
+|-|-|
+| `patch PACK CHANNEL` | Adds the channel to the pack's patch. A connected pack becomes a member |
+| `unpatch PACK CHANNEL` | Takes it away, with the pack's membership, floor and place there |
+| `packs` | Lists the packs in the file's order, each with its channels, and whether it's a member now |
+
+    > packs
+    < pack sm online
+    < patched sm stage in
+    < patched sm cams out
+    < pack spare offline
+    < ok
+
+### Errors
+After `error`, no channel has changed. The reason is `unknown_channel`, `not_member`, `not_patched`, `too_fast`, `unknown_pack` or `no_patch`.
+
+After `bye`, the station closes the connection. The reason is `bad_command`, `bad_key`, `bad_token`, `try_later` (too many bad tokens), `name_taken`, `replaced`, `station_full`, `silent`, `too_slow` or `shutting_down`. NOTES.md has the limits behind these.
 
 ## What's proved
 The proofs follow a request from the moment that it has been read, until its notices are handed to the packs' sockets.
@@ -73,35 +102,43 @@ The proofs follow a request from the moment that it has been read, until its not
 - A channel never has more talkers than its limit, and nobody waits while a floor is free.
 - A new press goes to the back, and nobody ever overtakes a pack that's talking or waiting. A cut removes just the talkers.
 - A release or a disconnect takes the pack off every floor and queue. Nothing that a pack asks for takes another off a floor, a queue or a channel, unless its notices overflow that pack's outbox (see below).
-- A pack is a member from when it joins until it leaves or disconnects. Only members talk, wait or flash.
+- A pack is a member from when it joins, signs in to its patch or is patched, until it leaves, disconnects or is unpatched. Only members talk, wait or flash.
 - A request that names a channel changes no other channel's members, talkers, queue or light numbers.
-- Apart from `too_fast`, a request is refused just when there's no such channel, or a pack that isn't a member presses or flashes. Then nothing changes, and no other pack is told.
+- Apart from `too_fast` and a replaced connection, a request is refused just when there's no such channel, pack or patch, a pack that isn't a member presses or flashes, or one that isn't patched joins. Then nothing changes, and no other pack is told.
 - The console's list has each channel's true talkers and queue.
 
+**The patch**
+- With a patch, only the packs that are patched to a channel are its members, so no other talks, waits, flashes or is given a light there.
+- Only a console's `patch` or `unpatch` changes it, and just for that pack and channel. A connected pack is told once, and an unpatched one is sent no place in that queue afterward. If there's nothing to change, nobody is told.
+- A pack that signs in is first disconnected, and its outbox is emptied. Then it's told each of its channels, in the command line's order.
+- `packs` has each pack's true channels and memberships. A pack is online from when it signs in until it's disconnected.
+
 **Notices and lights**
-- Every notice is true when it's made, and is for a pack that was a member of that channel. There's at least one for each pack that presses talk, or whose floor or place changes. That there are no needless ones is only tested.
+- Every notice is true when it's made. Apart from `patched` and `unpatched`, it's for a pack that was a member of that channel. There's at least one for each pack that presses talk, or whose floor or place changes. That there are no needless ones is only tested.
 - A flash adds its light once to each member's outbox, after what's already there, with the channel's next number. It leaves every other pack's outbox as it was, and nothing else makes a light.
 - An outbox gets all of its pack's notices and no others. It gives them out once and in order, except that only the latest place in each queue is kept, and goes last.
-- An outbox loses notices only if it would pass 256 KB. That pack then gets no later ones, and is taken off its channels as if it had disconnected, before the next request. The others are told how that moves them.
+- Unless its connection ends or is replaced, an outbox loses notices only if it would pass 256 KB. A pack whose outbox overflows gets no later ones, and is taken off its channels as if it had disconnected, before the next request. The others are told how that moves them.
 
 **Connections**
-- A name has one holder at a time, who starts with an empty outbox.
+- A name has one holder at a time, who starts with an empty outbox. With a patch, it's only given for that pack's key, and a full station doesn't stop a takeover. Without one, it's never taken over.
+- A connection that has been replaced never gets the name back. Its requests don't reach the channels, and it can't take the newcomer's notices or free the name.
 - A pack's connection makes requests only in its own name, and takes only from its own outbox. It puts what it took in line for the socket before it takes more, and only what the socket has accepted leaves that line.
 - Whenever a pack's connection waits for the pack's next line, it has offered the socket all that's unsent, since it last waited for one or added anything.
 - When a pack's connection ends, it asks to disconnect that pack, and only then frees the name.
-- A connection can't list or cut until its token has been accepted.
-- An order reaches the channels only if the console's latest line was that `list`, or a `cut` of that very channel, and at most once for each line. So a `ping` changes nothing.
+- A connection can't list, cut or patch until its token has been accepted.
+- An order reaches the channels only if the console's latest line gave that very order, with that channel and pack, and at most once for each line. So a `ping` changes nothing.
 - The task that holds the channels never uses a socket.
 
 ### Where the proofs stop
 They rely on Stet's libraries to pass each request on once, in the order that they arrive, to check a token, and to write bytes to a socket. These are only tested:
 - the rule for tokens, and that each token that's accepted can sign in
-- reading the options, a connection's first line and a pack's commands, that a console's proper line is understood, and the wording of replies and of the console's list
+- reading the patch file, that no key is printed, that a right key always gets in, and logging each change
+- reading the options, a connection's first line and a pack's commands, that a console's proper line is understood, and the wording of replies and of the console's lists
 - that a connection passes on each command as it arrives, and wakes to take a notice from its outbox or to try a full socket again
-- noticing that a pack is gone, disconnecting it after a panic, and every time limit
+- noticing that a pack is gone, disconnecting it after a panic, closing a connection that's replaced, and every time limit
 - the limit on unread replies, and how many packs fit on a machine
 - the limit on how fast a pack may flash, and the list of who flashed
 
-The tests compare the station with a plain model. Simulated shows check the limit, the queue order and the order of the lights at every step, and then that each pack heard every light that it should have, in order, and no others. Other scenes hold the station up, or leave a pack far behind. Scripts run the built program with 1,000 packs on 16 channels, with packs that read late or slowly, and with little memory or few files.
+The tests compare the station with a plain model. Simulated shows check the limit, the queue order and the order of the lights at every step, and then that each pack heard every light that it should have, in order, and no others. In another show, packs take over while the console repatches them. Other scenes hold the station up, or leave a pack far behind. Scripts run the built program with 1,000 packs on 16 channels, with all of them taking over, with packs that read late or slowly, and with little memory or few files.
 
 That a pack is signed in whenever it's sent something is checked at run time.
