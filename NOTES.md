@@ -1,7 +1,7 @@
 # Notes
 
 ## Open questions
-There are none.
+**What should `limit` do when more packs are talking than the new limit allows?** The ticket says that a lower limit is set at once and gets `ok`, but not what becomes of those talkers. Letting them finish would break rule 1, and taking their floors would break rule 8. So for now it gets `error too_many_talkers`, and nothing changes. The director can wait for releases, or `cut`, which may take several tries since the queue moves up. If `limit` should force the latest talkers off or back into the queue, rule 8 needs that exception.
 
 ## What must always hold
 1. No channel ever has more talkers than its limit.
@@ -17,6 +17,9 @@ There are none.
 11. Only the latest connection to give a pack's key acts in that pack's name.
 12. Only a console changes the patch.
 13. No key is ever printed, and a bad key disturbs nobody and locks nobody out.
+14. Only a console changes a limit, and only that of the channel that it named.
+15. Once the console has its `ok` for `limit CHANNEL N`, that channel's limit is N.
+16. Nobody waits while a floor is free.
 
 ## Other rules
 - A pack may talk on several channels, and one release ends them all.
@@ -44,3 +47,5 @@ There are none.
 - With a patch, a name that no pack could have gets `bad_key`, like any unknown one. A `pack` line with no name, or with a word after its key, is a `bad_command`.
 - A pack that has left a channel is still told when it's unpatched from it. Leaving a channel that it isn't patched to is `ok`.
 - A `patch` or an `unpatch` that changes nothing isn't logged.
+- A `limit` that changes nothing isn't logged either. Its N is read as the command line's is, so `+3` and `03` are both 3.
+- A line that isn't UTF-8 is a `bad_command`, even if the fault is in a `limit`'s N.
