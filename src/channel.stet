@@ -28,6 +28,7 @@ pub data Listing {
 
 pub data NotMember {}
 pub data NotPatched {}
+pub data TooManyTalkers {}
 
 pub type Channel {
   pub readonly name: Name,
@@ -52,8 +53,9 @@ pub type Channel {
   claim every method { (@patched is none) == (old @patched is none) }
   claim every method except [join, connect, leave, unpatch] { @members == old @members }
   claim every method except [flash] { @light_count == old @light_count }
+  claim every method except [set_limit] { @limit == old @limit }
   claim every method { @name == old @name }
-  claim every method { @limit == old @limit and nobody_overtakes(old @line, @line) }
+  claim every method { nobody_overtakes(old @line, @line) }
 
 // Whoever is ahead of a pack that was already in line was ahead of it before.
 pub spec fn nobody_overtakes(before: [Name], after: [Name]) -> Bool {
@@ -100,6 +102,9 @@ pub spec fn Channel.bears_out(self, notice: Notice) -> Bool {
       not @admits(notice.to) and not @members.has(notice.to) and @stands(notice.to, :off)
   }
 }
+
+// Reads a limit, from the command line or from the console.
+pub fn parse_limit(word: Str) -> Limit? { Limit.of(try word.to_int()) }
 
 pub fn Channel.new(name: Name, limit: Limit, take patched: Set<Name>? = none) -> Channel {
   claim result.name == name and result.limit == limit and identical(result.patched, old patched)
@@ -268,6 +273,20 @@ pub fn Channel.cut(edit self) -> List<Notice> {
   var notices = @talkers().map(talker => @notice(talker, :cut))
   @line.remove_range(0, min(@limit, @line.size))
   for moved in 0..@line.size { notices.push(@standing_notice(moved)) }
+  notices
+}
+
+// A limit never takes a floor away, so it can't go below the number that are talking.
+pub fn Channel.set_limit(edit self, limit: Limit) -> List<Notice> fails TooManyTalkers {
+  proved require limit != @limit
+
+  if @talkers().size > limit { fail TooManyTalkers {} }
+
+  // If any are waiting, the limit is going up, and so they all move.
+  first_waiting = @talkers().size
+  @limit = limit
+  var notices = List<Notice>()
+  for moved in first_waiting..@line.size { notices.push(@standing_notice(moved)) }
   notices
 }
 

@@ -10,7 +10,7 @@ import net
 import tasks
 import server/listener
 import server/mailbox
-import ./channel { Limit }
+import ./channel { Limit, parse_limit }
 import ./name { Name }
 import ./owner { Requests }
 import ./patch { Keys }
@@ -37,7 +37,7 @@ Options is cli.Cli { channels as "NAME:LIMIT" }
 
 fn parse_channel(argument: Str) -> (Name, Limit)? {
   (name, limit) = argument.cut(':')
-  (try Name.of(name), try Limit.of(try (try limit).to_int()))
+  (try Name.of(name), try parse_limit(try limit))
 }
 
 fn parse_station(arguments: [Text]) -> Station fails cli.Error {

@@ -1,5 +1,5 @@
 // The lines that clients and the station send each other. README.md describes them.
-import ./channel { Event, Listing }
+import ./channel { Event, Listing, parse_limit }
 import ./name { Name }
 import ./station { Action, Order, PackListing, Reply }
 
@@ -52,6 +52,16 @@ pub spec fn gives_order(line: [u8], order: Order) -> Bool {
     :list => line.word_list() == ["list".bytes]
     :packs => line.word_list() == ["packs".bytes]
     :cut(channel) => line.word_list() == ["cut".bytes, channel.bytes]
+    :limit(channel, limit) => {
+      words = line.word_list()
+      words.size == 3
+        and words[..2] == ["limit".bytes, channel.bytes]
+        and if parsed_int(words[2]) is some(number) and 1 <= number <= Int.max_value() {
+          limit == number
+        } else {
+          limit is none
+        }
+    }
     :patch(pack, channel) => line.word_list() == ["patch".bytes, pack.bytes, channel.bytes]
     :unpatch(pack, channel) => line.word_list() == ["unpatch".bytes, pack.bytes, channel.bytes]
   }
@@ -65,6 +75,7 @@ pub fn parse_console_command(line: [u8]) -> ConsoleCommand? {
     ["list"] => :order(:list)
     ["packs"] => :order(:packs)
     ["cut", channel] => :order(:cut(channel))
+    ["limit", channel, limit] => :order(:limit(channel, parse_limit(limit)))
     ["patch", pack, channel] => :order(:patch(pack, channel))
     ["unpatch", pack, channel] => :order(:unpatch(pack, channel))
     else => none

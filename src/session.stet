@@ -41,7 +41,7 @@ pub fn room_for_packs() -> Size {
 // There are keys just if the station has a patch.
 pub fn handle_connection(edit connection: Connection, tokens: config.Tokens, keys: Keys?)
     fails EndReason {
-  // Nothing is listed, cut or patched for a connection that hasn't given a valid token.
+  // No order is carried out for a connection that hasn't given a valid token.
   claim never uses owner.ask except [ask_owner, disconnect]
   claim before ask_owner(request) {
     if request is :console(_) { auth_throttle.verify_token_text returned :valid(_) }
@@ -311,8 +311,9 @@ fn serve_console(edit connection: Connection, director: Str) fails EndReason {
 
 fn log_change(director: Str, order: Order) {
   match order {
-    :list | :packs => {}
+    :list | :packs | :limit(_, none) => {}
     :cut(channel) => Log.line("{director} forced the talkers off {channel}")
+    :limit(channel, some(limit)) => Log.line("{director} set the limit of {channel} to {limit}")
     :patch(pack, channel) => Log.line("{director} patched {pack} to {channel}")
     :unpatch(pack, channel) => Log.line("{director} unpatched {pack} from {channel}")
   }

@@ -1,8 +1,8 @@
 // The base station's channels, and what each request does to them. Nothing here waits or uses a
 // port.
 import ./channel {
-  Channel, Limit, Listing, NotMember, NotPatched, Notice, nobody_overtakes, patched_notices,
-  tells_of_changes, tells_standing,
+  Channel, Limit, Listing, NotMember, NotPatched, Notice, TooManyTalkers, nobody_overtakes,
+  patched_notices, tells_of_changes, tells_standing,
 }
 import ./name { Name }
 import ./patch { Patch }
@@ -23,6 +23,7 @@ pub type Order =
   | list
   | packs
   | cut(Text)
+  | limit(channel: Text, limit: Limit?)  // none if the word that it gave isn't a limit
   | patch(pack: Text, channel: Text)
   | unpatch(pack: Text, channel: Text)
 
@@ -35,10 +36,12 @@ pub type Refusal =
   | unknown_channel
   | not_member
   | not_patched
+  | bad_limit
+  | too_many_talkers
   | too_fast
   | replaced
 
-// `unchanged` is the `ok` for a patch or an unpatch that had nothing to do.
+// `unchanged` is the `ok` for a limit, a patch or an unpatch that had nothing to do.
 pub type Reply =
   | ok
   | unchanged
@@ -70,7 +73,7 @@ pub type Station {
 spec fn named_channel(request: Request) -> Text? {
   match request {
     :pack(_, :join(name) | :leave(name) | :talk(name) | :flash(name)) => name
-    :console(:cut(name) | :patch(_, name) | :unpatch(_, name)) => name
+    :console(:cut(name) | :limit(name, _) | :patch(_, name) | :unpatch(_, name)) => name
     :pack(_, :connect | :release | :disconnect) | :console(:list | :packs) => none
   }
 }
@@ -392,6 +395,7 @@ pub fn Station.handle(edit self, request: Request, now: Moment) -> Outcome {
       Refusal(refusal) => Outcome { reply: :refused(refusal) }
       NotMember(_) => Outcome { reply: :refused(:not_member) }
       NotPatched(_) => Outcome { reply: :refused(:not_patched) }
+      TooManyTalkers(_) => Outcome { reply: :refused(:too_many_talkers) }
     }
   }
 }
@@ -400,6 +404,7 @@ fn Station.carry_out(edit self, request: Request, now: Moment) -> Outcome {
   match request {
     :pack(pack, action) => Outcome { notices: @act(pack, action, now) }
     :console(:cut(name)) => Outcome { notices: @channels[@find(name)].cut() }
+    :console(:limit(name, limit)) => @set_limit(@find(name), limit)
     :console(:list) => Outcome { reply: :listed(@channels.map(channel => channel.listing())) }
     :console(:packs) => {
       if @packs.is_empty() { fail Refusal.no_patch }
@@ -408,6 +413,15 @@ fn Station.carry_out(edit self, request: Request, now: Moment) -> Outcome {
     :console(:patch(pack, name)) => @patch(@find_pack(pack), @find(name))
     :console(:unpatch(pack, name)) => @unpatch(@find_pack(pack), @find(name))
   }
+}
+
+fn Station.set_limit(edit self, index: Size, given: Limit?) -> Outcome {
+  proved require index < @channels.size
+
+  limit = given else fail Refusal.bad_limit
+  edit channel = @channels[index]
+  if limit == channel.limit { return Outcome { reply: :unchanged } }
+  Outcome { notices: channel.set_limit(limit) }
 }
 
 fn Station.pack_listing(self, pack: Name) -> PackListing {
