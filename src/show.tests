@@ -28,6 +28,8 @@ shared type Witness {
   press_count: Int = 0,
   flashers: Flashers = Map(),
   are_lights_in_order: Bool = true,
+  // The stage's last limit to get `ok`, and any that a console is still asking for.
+  stage_limits: List<Int> = [2],
 }
 
 Witness is Roster {
@@ -72,7 +74,11 @@ fn Witness.record(edit self, notice: Notice) {
     (:unpatched, none) => {}
     (:cut | :unpatched | :standing(:off), _) =>
       _ = @presses.remove(found else panic("it wasn't pressing"))
-    (:standing(standing), some(index)) => @presses[index].standing = standing
+    (:standing(standing), some(index)) => {
+      // No talker is ever sent back to the queue.
+      expect @presses[index].standing != :talking or standing == :talking
+      @presses[index].standing = standing
+    }
     (:standing(standing), none) => {
       @presses.push(Press { pack: notice.to, channel: notice.channel, standing })
       @press_count += 1
@@ -90,13 +96,13 @@ fn is_within_limits() -> Bool {
   limits.all(((channel, limit)) => standings(channel).count(it => it == :talking) <= limit)
 }
 
+fn is_in_press_order() -> Bool { limits.all(((channel, limit)) => goes_by(channel, limit)) }
+
 // The earliest presses have the floor, and the others know their places in the order they came.
-fn is_in_press_order() -> Bool {
-  for (channel, limit) in limits {
-    for index, standing in standings(channel) {
-      expected: Standing = if index < limit { :talking } else { :waiting(index + 1 - limit) }
-      if standing != expected { return false }
-    }
+fn goes_by(channel: Str, limit: Int) -> Bool {
+  for index, standing in standings(channel) {
+    expected: Standing = if index < limit { :talking } else { :waiting(index + 1 - limit) }
+    if standing != expected { return false }
   }
 
   true
@@ -284,5 +290,37 @@ test "as packs take over and are repatched, each hears only of the channels that
         expect Roster.presses.is_empty()
       },
     )
+  })
+}
+
+fn play_limiting_director() {
+  send("console", "console {token}\n")
+  for _ in 0..5 {
+    was = Roster.stage_limits[0]
+    asked = 1 + Sim.below(4)
+    Roster.stage_limits = [was, asked]
+    heard = exchange("console", "limit stage {asked}\nlist\n")
+    is_set = heard.starts_with("ok\n")
+    expect is_set or (asked < was and heard.starts_with("error too_many_talkers\n"))
+    limit = if is_set { asked } else { was }
+    expect heard.contains("channel stage {limit}\n") and heard.contains("channel cams 1\n")
+    Roster.stage_limits = [limit]
+  }
+}
+
+test "as packs press and release, a channel goes by the limit that the console last set" {
+  cast = packs[..4]
+  moves = ["talk stage\ntalk cams\n", "release\n", "release\ntalk stage\n"]
+  with_station(() => {
+    always(
+      () => Roster.stage_limits.any(limit => goes_by("stage", limit)) and goes_by("cams", 1),
+      () => {
+        _ = simulate(only: [], () => {
+          tasks.all(() => tasks.map(cast, pack => play_pack(pack, moves)), play_limiting_director)
+        })
+      },
+    )
+
+    expect Roster.press_count >= cast.size
   })
 }

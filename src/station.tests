@@ -13,11 +13,13 @@ type Step =
   | release(Pack)
   | disconnect(Pack)
   | cut(Party)
+  | limit(Party, AskedLimit)
   | connect(Pack)
   | patch(Pack, Party)
   | unpatch(Pack, Party)
 
 type SmallLimit = Int where 1 <= it <= 3
+type AskedLimit = Int where 0 <= it <= 5
 
 data Model {
   party: Party,
@@ -52,6 +54,8 @@ fn Model.refusal(self, step: Step) -> Refusal? {
       :not_member
     :join(pack, party) if party == @party and not @patched.has(pack) => :not_patched
     :patch(_, _) | :unpatch(_, _) if not @has_patch => :no_patch
+    :limit(_, 0) => :bad_limit
+    :limit(party, limit) if party == @party and @floor.size > limit => :too_many_talkers
     else => none
   }
 }
@@ -93,6 +97,7 @@ fn Model.apply(edit self, step: Step) {
       @patched.retain(other => other != pack)
     }
     :cut(party) if party == @party => @floor.clear()
+    :limit(party, limit) if party == @party => @limit = limit
     else => {}
   }
 
@@ -126,6 +131,7 @@ fn request_for(step: Step) -> Request {
     :release(pack) => :pack(pack.name, :release)
     :disconnect(pack) => :pack(pack.name, :disconnect)
     :cut(party) => :console(:cut(party.name))
+    :limit(party, limit) => :console(:limit(party.name, Limit.of(limit)))
     :connect(pack) => :pack(pack.name, :connect)
     :patch(pack, party) => :console(:patch(pack.name, party.name))
     :unpatch(pack, party) => :console(:unpatch(pack.name, party.name))
@@ -205,7 +211,7 @@ fn compare(take station: Station, take models: List<Model>, steps: [Step]) {
     outcome = station.handle(request_for(step), Moment.epoch())
     expected: Reply = if (was[0].refusal(step) else was[1].refusal(step)) is some(refusal) {
       :refused(refusal)
-    } else if step is :patch(_, _) | :unpatch(_, _) and was == models {
+    } else if step is :limit(_, _) | :patch(_, _) | :unpatch(_, _) and was == models {
       :unchanged
     } else {
       :ok
@@ -224,6 +230,7 @@ fn compare(take station: Station, take models: List<Model>, steps: [Step]) {
       == packs_reply(models)
     :listed(listings) = station.handle(:console(:list), Moment.epoch()).reply else panic("no list")
     for index, model in models {
+      expect listings[index].limit == model.limit
       expect listings[index].talkers.join(" ") == model.floor.map(pack => pack.name).join(" ")
       expect listings[index].waiting.join(" ") == model.queue.map(pack => pack.name).join(" ")
     }
