@@ -70,7 +70,8 @@ pub spec fn nobody_overtakes(before: [Name], after: [Name]) -> Bool {
 pub spec fn tells_of_changes(before: Channel, after: Channel, notices: [Notice]) -> Bool {
   every i in 0..before.line.size {
     pack = before.line[i]
-    is_unchanged = after.line.get(i) == pack or (i < before.limit and after.stands(pack, :talking))
+    is_unchanged = (after.line.get(i) == pack and after.limit == before.limit)
+      or (i < before.limit and after.stands(pack, :talking))
     is_unchanged or tells_standing(notices, pack, before.name)
   }
 }
@@ -279,6 +280,14 @@ pub fn Channel.cut(edit self) -> List<Notice> {
 // A limit never takes a floor away, so it can't go below the number that are talking.
 pub fn Channel.set_limit(edit self, limit: Limit) -> List<Notice> fails TooManyTalkers {
   proved require limit != @limit
+  claim succeeds == (min(old @limit, @line.size) <= limit)
+  claim if succeeds { @limit == limit } else { identical(self, old self) }
+  claim @line == old @line
+  claim if succeeds {
+    tells_of_changes(old self, self, result) and every notice in result {
+      @bears_out(notice) and notice.event is :standing(_) and (old self).waiting().has(notice.to)
+    }
+  }
 
   if @talkers().size > limit { fail TooManyTalkers {} }
 

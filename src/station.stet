@@ -97,7 +97,24 @@ spec fn refusal_of(channels: [Channel], packs: [Name], request: Request) -> Refu
       is_admitted = any channel in channels { channel.name == name and channel.admits(pack) }
       if is_admitted { none } else { :not_patched }
     }
+    :console(:limit(_, none)) => :bad_limit
+    :console(:limit(_, some(limit))) => {
+      has_room = any channel in channels { channel.name == name and fits_talkers(channel, limit) }
+      if has_room { none } else { :too_many_talkers }
+    }
     else => none
+  }
+}
+
+spec fn fits_talkers(channel: Channel, limit: Limit) -> Bool {
+  min(channel.limit, channel.line.size) <= limit
+}
+
+spec fn limit_after(channel: Channel, request: Request) -> Limit {
+  match request {
+    :console(:limit(name, some(limit))) if name == channel.name and fits_talkers(channel, limit) =>
+      limit
+    else => channel.limit
   }
 }
 
@@ -165,7 +182,7 @@ spec fn makes_light(channel: Channel, request: Request) -> Bool {
 // Whether a request did just what it should to a channel, which may be nothing.
 pub spec fn Station.is_applied(self, before: Channel, request: Request, after: Channel) -> Bool {
   after.name == before.name
-    and after.limit == before.limit
+    and after.limit == limit_after(before, request)
     and (after.patched is none) == (before.patched is none)
     and after.line == @line_after(before, request)
     and after.light_count == before.light_count + (if makes_light(before, request) { 1 } else { 0 })
@@ -267,13 +284,38 @@ pub fn Station.handle(edit self, request: Request, now: Moment) -> Outcome {
     none => match request {
       :console(:list) => result.reply is :listed(_)
       :console(:packs) => result.reply is :listed_packs(_)
-      :console(:patch(_, _) | :unpatch(_, _)) => result.reply is :ok | :unchanged
+      :console(:limit(_, _) | :patch(_, _) | :unpatch(_, _)) => result.reply is :ok | :unchanged
       else => result.reply is :ok
     }
   }
 
   claim every pack: Name {
     @online.has(pack) == (old self).is_online_after(request, pack)
+  }
+
+  // Only a console changes a limit, and only that of the channel that it named.
+  claim every i, before in old @channels {
+    @channels[i].limit == before.limit
+      or (request is :console(:limit(name, _)) and name == before.name)
+  }
+
+  // Once it has its `ok`, that's the channel's limit. The reply says whether that's a change.
+  claim if request is :console(:limit(name, limit)) and result.reply is :ok | :unchanged {
+    any i, before in old @channels {
+      before.name == name
+        and limit == @channels[i].limit
+        and (result.reply is :unchanged) == (limit == before.limit)
+    }
+  }
+
+  // Whatever limit is asked for, every talker keeps the floor, and only those who waited are told.
+  claim if request is :console(:limit(name, _)) {
+    (every i, before in old @channels {
+      every pack in before.talkers() { @channels[i].stands(pack, :talking) }
+    })
+      and every notice in result.notices {
+        any before in old @channels { before.name == name and before.waiting().has(notice.to) }
+      }
   }
 
   // Only a console changes the patch.
@@ -417,6 +459,14 @@ fn Station.carry_out(edit self, request: Request, now: Moment) -> Outcome {
 
 fn Station.set_limit(edit self, index: Size, given: Limit?) -> Outcome {
   proved require index < @channels.size
+  claim @channels.size == old @channels.size
+  claim every i, before in old @channels {
+    (old self).is_applied(
+      before,
+      :console(:limit((old @channels)[index].name, given)),
+      @channels[i],
+    )
+  }
 
   limit = given else fail Refusal.bad_limit
   edit channel = @channels[index]
