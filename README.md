@@ -1,5 +1,5 @@
 # Party line
-A base station for the beltpacks of a live show. Packs join channels over TCP, press talk and flash call lights. Each channel allows only so many talkers at once, and queues the rest. The director's console lists the channels, and can force their talkers off. A patch can say which packs the show has, and which channels each is on.
+A base station for the beltpacks of a live show. Packs join channels over TCP, press talk and flash call lights. Each channel allows only so many talkers at once, and queues the rest. The director's console lists the channels, and can force their talkers off or change their limits. A patch can say which packs the show has, and which channels each is on.
 
 ## Running it
 Name each channel and its talker limit, and give the console a token.
@@ -75,6 +75,8 @@ Its first line is `console TOKEN`. It can send `ping`, `cut CHANNEL` to force th
     < flashed cams 1 ann 1803891602
     < ok
 
+`limit CHANNEL N` sets that channel's talker limit at once, to any number that the command line takes, from 1 to 9223372036854775807. If that frees floors, the first in the queue get them, and the rest are told their new places. A change is logged with the console's name, and lasts until the station stops. **A limit never takes a floor away.** If more than N are talking, it gets `error too_many_talkers`, so wait for them to release, or cut them first.
+
 With a patch, it has three more commands. A change works on an offline pack too, is logged with the console's name, and lasts until the station stops.
 
 | Command | What it does |
@@ -91,7 +93,7 @@ With a patch, it has three more commands. A change works on an offline pack too,
     < ok
 
 ### Errors
-After `error`, no channel has changed. The reason is `unknown_channel`, `not_member`, `not_patched`, `too_fast`, `unknown_pack` or `no_patch`.
+After `error`, no channel has changed. The reason is `unknown_channel`, `not_member`, `not_patched`, `too_fast`, `bad_limit`, `too_many_talkers`, `unknown_pack` or `no_patch`.
 
 After `bye`, the station closes the connection. The reason is `bad_command`, `bad_key`, `bad_token`, `try_later` (too many bad tokens), `name_taken`, `replaced`, `station_full`, `silent`, `too_slow` or `shutting_down`. NOTES.md has the limits behind these.
 
@@ -104,8 +106,12 @@ The proofs follow a request from the moment that it has been read, until its not
 - A release or a disconnect takes the pack off every floor and queue. Nothing that a pack asks for takes another off a floor, a queue or a channel, unless its notices overflow that pack's outbox (see below).
 - A pack is a member from when it joins, signs in to its patch or is patched, until it leaves, disconnects or is unpatched. Only members talk, wait or flash.
 - A request that names a channel changes no other channel's members, talkers, queue or light numbers.
-- Apart from `too_fast` and a replaced connection, a request is refused just when there's no such channel, pack or patch, a pack that isn't a member presses or flashes, or one that isn't patched joins. Then nothing changes, and no other pack is told.
-- The console's list has each channel's true talkers and queue.
+- Apart from `too_fast` and a replaced connection, a request is refused just when there's no such channel, pack or patch, a pack that isn't a member presses or flashes, one that isn't patched joins, or a limit is bad or is below the number that are talking. Then nothing changes, and no other pack is told.
+- The console's list has each channel's true limit, talkers and queue.
+
+**Limits**
+- Only a console's `limit` changes a limit, and only that of the channel that it named. If it gets `ok`, that channel's limit is N.
+- It takes no floor away, and changes no members, light numbers or order of presses. Only packs that were waiting on that channel are told anything, and nobody is if the limit was N already.
 
 **The patch**
 - With a patch, only the packs that are patched to a channel are its members, so no other talks, waits, flashes or is given a light there.
@@ -125,8 +131,8 @@ The proofs follow a request from the moment that it has been read, until its not
 - A pack's connection makes requests only in its own name, and takes only from its own outbox. It puts what it took in line for the socket before it takes more, and only what the socket has accepted leaves that line.
 - Whenever a pack's connection waits for the pack's next line, it has offered the socket all that's unsent, since it last waited for one or added anything.
 - When a pack's connection ends, it asks to disconnect that pack, and only then frees the name.
-- A connection can't list, cut or patch until its token has been accepted.
-- An order reaches the channels only if the console's latest line gave that very order, with that channel and pack, and at most once for each line. So a `ping` changes nothing.
+- A connection can't list, cut, patch or set a limit until its token has been accepted.
+- An order reaches the channels only if the console's latest line gave that very order, with that channel, pack and limit, and at most once for each line. So a `ping` changes nothing.
 - The task that holds the channels never uses a socket.
 
 ### Where the proofs stop
@@ -139,6 +145,6 @@ They rely on Stet's libraries to pass each request on once, in the order that th
 - the limit on unread replies, and how many packs fit on a machine
 - the limit on how fast a pack may flash, and the list of who flashed
 
-The tests compare the station with a plain model. Simulated shows check the limit, the queue order and the order of the lights at every step, and then that each pack heard every light that it should have, in order, and no others. In another show, packs take over while the console repatches them. Other scenes hold the station up, or leave a pack far behind. Scripts run the built program with 1,000 packs on 16 channels, with all of them taking over, with packs that read late or slowly, and with little memory or few files.
+The tests compare the station with a plain model. Simulated shows check the limit, the queue order and the order of the lights at every step, and then that each pack heard every light that it should have, in order, and no others. In another show, packs take over while the console repatches them, and in a third it changes a limit as they press and release. Other scenes hold the station up, or leave a pack far behind. Scripts run the built program with 1,000 packs on 16 channels, with all of them taking over, with every limit changing, with packs that read late or slowly, and with little memory or few files.
 
 That a pack is signed in whenever it's sent something is checked at run time.
