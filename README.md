@@ -98,53 +98,59 @@ After `error`, no channel has changed. The reason is `unknown_channel`, `not_mem
 After `bye`, the station closes the connection. The reason is `bad_command`, `bad_key`, `bad_token`, `try_later` (too many bad tokens), `name_taken`, `replaced`, `station_full`, `silent`, `too_slow` or `shutting_down`. NOTES.md has the limits behind these.
 
 ## What's proved
-The proofs follow a request from the moment that it has been read, until its notices are handed to the packs' sockets.
+The proofs cover what a request does to the channels, and which notices it puts in each pack's *outbox*, where they wait to be sent. Reading requests, and sending replies and notices, are only partly proved. The gaps are listed under "Where the proofs stop".
+
+Where a rule says that a pack or a channel is left alone, there's one exception. If a request's notices overflow a pack's outbox, that pack is taken off all its channels before the next request, as if it had disconnected. The others are told how that moves them.
 
 **Floors and queues**
 - A channel never has more talkers than its limit, and nobody waits while a floor is free.
 - A new press goes to the back, and nobody ever overtakes a pack that's talking or waiting. A cut removes just the talkers.
-- A release or a disconnect takes the pack off every floor and queue. Nothing that a pack asks for takes another off a floor, a queue or a channel, unless its notices overflow that pack's outbox (see below).
+- A release or a disconnect takes the pack off every floor and queue. Nothing that a pack asks for takes another off a floor, a queue or a channel.
 - A pack is a member from when it joins, signs in to its patch or is patched, until it leaves, disconnects or is unpatched. Only members talk, wait or flash.
 - A request that names a channel changes no other channel's members, talkers, queue or light numbers.
-- Apart from `too_fast` and a replaced connection, a request is refused just when there's no such channel, pack or patch, a pack that isn't a member presses or flashes, one that isn't patched joins, or a limit is bad or is below the number that are talking. Then nothing changes, and no other pack is told.
+- A refused request changes no channel, and no other pack is told. Apart from `too_fast` and a replaced connection, a request is refused just when:
+  - there's no such channel, pack or patch
+  - a pack presses or flashes without being a member, or joins without being patched
+  - a limit is bad, or is below the number that are talking
 - The console's list has each channel's true limit, talkers and queue.
 
 **Limits**
-- Only a console's `limit` changes a limit, and only that of the channel that it named. If it gets `ok`, that channel's limit is N.
-- It takes no floor away, and changes no members, light numbers or order of presses. Only packs that were waiting on that channel are told anything, and nobody is if the limit was N already.
+- Only a console's `limit` changes a limit, and only that of the channel that it named. Unless it's refused, that channel's limit is then N.
+- A `limit` takes no floor away, and changes no members, light numbers or order of presses. Only packs that were waiting on that channel are told anything, and nobody is if the limit was N already.
 
 **The patch**
 - With a patch, only the packs that are patched to a channel are its members, so no other talks, waits, flashes or is given a light there.
-- Only a console's `patch` or `unpatch` changes it, and just for that pack and channel. A connected pack is told once, and an unpatched one is sent no place in that queue afterward. If there's nothing to change, nobody is told.
-- A pack that signs in is first disconnected, and its outbox is emptied. Then it's told each of its channels, in the command line's order.
+- Only a console's `patch` or `unpatch` changes the patch, and just for that pack and channel. A connected pack is told once, and an unpatched one is sent no place in that queue afterward. If there's nothing to change, nobody is told.
+- A pack that signs in keeps no floor, place or notice from its old connection. It's told each of its channels, in the command line's order.
 - `packs` has each pack's true channels and memberships. A pack is online from when it signs in until it's disconnected.
 
 **Notices and lights**
 - Every notice is true when it's made. Apart from `patched` and `unpatched`, it's for a pack that was a member of that channel. There's at least one for each pack that presses talk, or whose floor or place changes. That there are no needless ones is only tested.
 - A flash adds its light once to each member's outbox, after what's already there, with the channel's next number. It leaves every other pack's outbox as it was, and nothing else makes a light.
-- An outbox gets all of its pack's notices and no others. It gives them out once and in order, except that only the latest place in each queue is kept, and goes last.
-- Unless its connection ends or is replaced, an outbox loses notices only if it would pass 256 KB. A pack whose outbox overflows gets no later ones, and is taken off its channels as if it had disconnected, before the next request. The others are told how that moves them.
+- An outbox gets all of its pack's notices and no others. It hands them to the pack's connection once and in order, except that only the latest place in each queue is kept, and goes last.
+- Unless its connection ends or is replaced, an outbox loses notices only if it overflows, by passing 256 KB. Then it takes no later ones.
 
 **Connections**
-- A name has one holder at a time, who starts with an empty outbox. With a patch, it's only given for that pack's key, and a full station doesn't stop a takeover. Without one, it's never taken over.
+- A name has one holder at a time, who starts with an empty outbox. Without a patch, it's never taken over. With one, it's only given for that pack's key, and a takeover needs no room for one more pack. But a flood of connections can still get any newcomer `station_full`.
 - A connection that has been replaced never gets the name back. Its requests don't reach the channels, and it can't take the newcomer's notices or free the name.
-- A pack's connection makes requests only in its own name, and takes only from its own outbox. It puts what it took in line for the socket before it takes more, and only what the socket has accepted leaves that line.
-- Whenever a pack's connection waits for the pack's next line, it has offered the socket all that's unsent, since it last waited for one or added anything.
+- A pack's connection makes requests only in its own name, and takes only from its own outbox. It keeps what it took until the socket has accepted it, and tries to send it before each wait for the pack's next line.
 - When a pack's connection ends, it asks to disconnect that pack, and only then frees the name.
 - A connection can't list, cut, patch or set a limit until its token has been accepted.
-- An order reaches the channels only if the console's latest line gave that very order, with that channel, pack and limit, and at most once for each line. So a `ping` changes nothing.
+- A console's command is carried out at most once, and only with the channel, pack and limit that its line gave. So a `ping` changes nothing.
 - The task that holds the channels never uses a socket.
 
 ### Where the proofs stop
 They rely on Stet's libraries to pass each request on once, in the order that they arrive, to check a token, and to write bytes to a socket. These are only tested:
 - the rule for tokens, and that each token that's accepted can sign in
-- reading the patch file, that no key is printed, that a right key always gets in, and logging each change
+- reading the patch file and putting its patch and keys to use, that no key is printed, that a right key always gets in, and logging each change
 - reading the options, a connection's first line and a pack's commands, that a console's proper line is understood, and the wording of replies and of the console's lists
+- that a client is sent the true reply to its command, so that `ok` means it was done
+- that a connection sends each notice just once, and makes up none
 - that a connection passes on each command as it arrives, and wakes to take a notice from its outbox or to try a full socket again
-- noticing that a pack is gone, disconnecting it after a panic, closing a connection that's replaced, and every time limit
+- noticing that a pack is gone, disconnecting it after a panic, closing a connection that's replaced or too slow, and every time limit
 - the limit on unread replies, and how many packs fit on a machine
 - the limit on how fast a pack may flash, and the list of who flashed
 
 The tests compare the station with a plain model. Simulated shows check the limit, the queue order and the order of the lights at every step, and then that each pack heard every light that it should have, in order, and no others. In another show, packs take over while the console repatches them, and in a third it changes a limit as they press and release. Other scenes hold the station up, or leave a pack far behind. Scripts run the built program with 1,000 packs on 16 channels, with all of them taking over, with every limit changing, with packs that read late or slowly, and with little memory or few files.
 
-That a pack is signed in whenever it's sent something is checked at run time.
+That a pack is signed in whenever it's sent something is checked each time, and the station would stop if it weren't.
