@@ -873,14 +873,16 @@ const act_one = """
 
   """
 
-fn start_with_patch(file: Str) -> HostProcess {
-  start_command("CONSOLE_TOKENS=dee:{token} --listen 127.0.0.1:8090 --patch {file} stage:1 cams:1")
+fn start_with_patch(channels: Str) -> HostProcess {
+  start_command("CONSOLE_TOKENS=dee:{token} --listen 127.0.0.1:8090 --patch patch.txt {channels}")
 }
 
-fn with_patch(contents: Str, scene: fn()) {
+fn with_patch(contents: Str, scene: fn()) { with_patch_on("stage:1 cams:1", contents, scene) }
+
+fn with_patch_on(channels: Str, contents: Str, scene: fn()) {
   scenarios.run(main, autostart: false, () => {
     write_file("patch.txt", contents)
-    station = start_with_patch("patch.txt")
+    station = start_with_patch(channels)
     expect station.wait_for_exit(100ms) is none
     scene()
     expect not (station.stdout() + station.stderr()).contains("key0")
@@ -889,10 +891,10 @@ fn with_patch(contents: Str, scene: fn()) {
 }
 
 // All that's printed is compared, so no key can be in it.
-fn expect_patch_refused(contents: Str?, message: Str) {
+fn expect_patch_refused(contents: Str?, message: Str, channels: Str = "stage:1 cams:1") {
   scenarios.run(main, autostart: false, () => {
     if contents is some(text) { write_file("patch.txt", text) }
-    station = start_with_patch("patch.txt")
+    station = start_with_patch(channels)
     expect station.wait_for_exit(1s) == 2
     expect station.stdout() == ""
     expect station.stderr() == "error: --patch: {message}\n"
@@ -925,6 +927,19 @@ test "a key of 16 or of 64 characters signs in" {
   key = "k".repeat(each(16, 64))
   with_patch("{act_one}rigger {key} cams\n", () => {
     expect send("rigger", "pack rigger {key}\n") == "patched cams\nok\n"
+  })
+}
+
+const riggers = "stage-left-riggers:1 a:1"
+
+test "the station doesn't start with a key that's a channel's name" {
+  line = each("sm stage-left-riggers a", "sm stage-left-riggers")
+  expect_patch_refused("# Act one\n{line}\n", "line 2 has a bad or missing key", riggers)
+}
+
+test "a key may differ from a channel's name by just its case" {
+  with_patch_on(riggers, "# Act one\nsm Stage-left-riggers a\n", () => {
+    expect send("sm", "pack sm Stage-left-riggers\n") == "patched a\nok\n"
   })
 }
 
