@@ -35,6 +35,13 @@ table Flaw        | phrase: Literal {
 pub fn read(file: cli.File, channels: [Name], room: Size) -> (Patch, Keys) {
   claim if succeeds { 1 <= result.0.size <= room }
 
+  // Knowing a channel's name gets nobody in.
+  claim if succeeds {
+    every pack: Name {
+      every channel in channels { not result.1.accepts(pack, channel.bytes) }
+    }
+  }
+
   contents = io.read(file.path()) catch e { fail config.invalid("--patch", "{e}") }
   (patch, keys) = parse(contents, channels) catch e {
     fail config.invalid("--patch", "line {e.number} {e.flaw.phrase}")
