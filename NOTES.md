@@ -20,6 +20,7 @@
 14. Only a console changes a limit, and only that of the channel that it named.
 15. Once the console has its `ok` for `limit CHANNEL N`, that channel's limit is N.
 16. Nobody waits while a floor is free.
+17. No key that the station starts with is a channel's name.
 
 ## Other rules
 - A pack may talk on several channels, and one release ends them all.

@@ -15,7 +15,7 @@ Nothing is saved and nothing is encrypted, so keep the station on the show's own
 It takes 1,000 packs if it has 2 GB of memory and 2,048 file descriptors. If it has room for fewer, it says how many as it starts.
 
 ### The patch
-`--patch FILE` is read once, at the start, and is never written. Each line is `NAME KEY CHANNEL...`, with spaces or tabs between the words. A key is 16 to 64 printable ASCII characters, with no space. Blank lines, and those that begin with `#`, are skipped.
+`--patch FILE` is read once, at the start, and is never written. Each line is `NAME KEY CHANNEL...`, with spaces or tabs between the words. A key is 16 to 64 printable ASCII characters, with no space, and isn't exactly the name of one of the station's channels. Blank lines, and those that begin with `#`, are skipped.
 
     # Act one
     sm    key0000000000001 cams stage
@@ -120,6 +120,7 @@ Where a rule says that a pack or a channel is left alone, there's one exception.
 
 **The patch**
 - With a patch, only the packs that are patched to a channel are its members, so no other talks, waits, flashes or is given a light there.
+- The keys that are read from a patch file never include a channel's name.
 - Only a console's `patch` or `unpatch` changes the patch, and just for that pack and channel. A connected pack is told once, and an unpatched one is sent no place in that queue afterward. If there's nothing to change, nobody is told.
 - A pack that signs in keeps no floor, place or notice from its old connection. It's told each of its channels, in the command line's order.
 - `packs` has each pack's true channels and memberships. A pack is online from when it signs in until it's disconnected.

@@ -64,6 +64,9 @@ fn parse(contents: [u8], channels: [Name]) -> (Patch, Keys) fails BadLine {
     number = index + 1
     pack = name.parse(words[0]) else fail BadLine { number, flaw: :bad_name }
     key = parse_key(words.get(1)) else fail BadLine { number, flaw: :bad_key }
+
+    // If the key was left out, the first channel would pass for it.
+    if channels.any(channel => channel == key) { fail BadLine { number, flaw: :bad_key } }
     if patch.has(pack) { fail BadLine { number, flaw: :repeated_name } }
 
     var patched = Set<Name>()
