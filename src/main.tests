@@ -930,6 +930,25 @@ test "a key of 16 or of 64 characters signs in" {
   })
 }
 
+const mark = "\u{feff}"  // a byte order mark
+
+test "a patch file may begin with a byte order mark" {
+  with_patch_on("a:1", "{mark}{each("# Act one\r\n", "")}sm key0000000000001 a\r\n", () => {
+    expect send("sm", "pack sm key0000000000001\n") == "patched a\nok\n"
+  })
+}
+
+test "a byte order mark isn't a pack, and is only skipped once, at the very start" {
+  (contents, message) = each(
+    (mark, "the file has no packs"),
+    ("# Act one\n{mark}sm key0000000000001 a\n", "line 2 has a bad name"),
+    ("{mark}{mark}# Act one\nsm key0000000000001 a\n", "line 1 has a bad name"),
+    (" {mark}sm key0000000000001 a\n", "line 1 has a bad name"),
+  )
+
+  expect_patch_refused(contents, message, "a:1")
+}
+
 const riggers = "stage-left-riggers:1 a:1"
 
 test "the station doesn't start with a key that's a channel's name" {
