@@ -42,3 +42,26 @@ test "a key has only printable ASCII, and a comment may have any bytes" {
   expect (parse_key(concat([key, [byte]])) is not none) == (33 <= byte <= 126)
   expect parse(concat(["#", [byte], "#\nsm {key}"]), channels).0.keys() == ["sm"]
 }
+
+type Line = blank | comment | sm | cam | keyless
+
+table Line.spelling(self) -> Str {
+  :blank   => " "
+  :comment => "# Act \u{feff}one"
+  :sm      => "sm key0000000000001 cams"
+  :cam     => "\tcam key0000000000002"
+  :keyless => "ann"
+}
+
+// The packs and keys of a file, or else the line that it's refused for.
+fn reading(contents: Str) -> Text {
+  (patch, keys) = parse(contents, channels) catch e { return "{e}" }
+  patch.map((pack, patched) => "{pack} {keys.by_pack.get(pack) else ""} {patched.keys()}").join(",")
+}
+
+test "a file means the same however an editor saves it" (lines: List<Line>) {
+  spelled = lines.map(line => line.spelling())
+  ending = each("\n", "\r\n")
+  saved = each("", "\u{feff}") + spelled.join(ending) + each("", ending)
+  expect reading(saved) == reading(spelled.join("\n"))
+}
