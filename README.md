@@ -15,7 +15,7 @@ Nothing is saved and nothing is encrypted, so keep the station on the show's own
 It takes 1,000 packs if it has 2 GB of memory and 2,048 file descriptors. If it has room for fewer, it says how many as it starts.
 
 ### The patch
-`--patch FILE` is read once, at the start, and is never written. Each line is `NAME KEY CHANNEL...`, with spaces or tabs between the words. A key is 16 to 64 printable ASCII characters, with no space, and isn't exactly the name of one of the station's channels. Blank lines, and those that begin with `#`, are skipped.
+`--patch FILE` is read once, at the start, and is never written. Each line is `NAME KEY CHANNEL...`, with spaces or tabs between the words. A key is 16 to 64 printable ASCII characters, with no space, and isn't exactly the name of one of the station's channels. Blank lines, and those that begin with `#`, are skipped. So is one UTF-8 byte order mark at the very start of the file.
 
     # Act one
     sm    key0000000000001 cams stage

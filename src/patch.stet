@@ -6,6 +6,7 @@ import server/config
 import ./name { Name }
 
 const blanks = ascii_set(" \t")
+const byte_order_mark = "\u{feff}"  // Some editors begin a file with one.
 
 type Key = Text where 16 <= it.size <= 64 and it.bytes.all(byte => byte is '!'..='~')
 
@@ -57,7 +58,8 @@ pub fn read(file: cli.File, channels: [Name], room: Size) -> (Patch, Keys) {
 
 fn parse(contents: [u8], channels: [Name]) -> (Patch, Keys) fails BadLine {
   var patch: Patch = Map(), keys = Keys {}
-  for index, line in contents.lines() {
+  unmarked = contents.strip_prefix(byte_order_mark) else contents
+  for index, line in unmarked.lines() {
     words = line.split_in(blanks).filter(word => not word.is_empty())
     if words.is_empty() or line.starts_with("#") { continue }
 
