@@ -1,13 +1,17 @@
 """The built station, and a plain client for it."""
 import contextlib
+import ctypes
 import os
 import resource
 import socket
+import struct
 import subprocess
 import tempfile
 
 PORT = int(os.environ["PORT"])
 TOKEN = os.urandom(16).hex()
+KEY = "key0000000000001"
+SO_ATTACH_FILTER = 26
 
 
 class Client:
@@ -34,6 +38,12 @@ class Client:
     def run(self, *commands):
         self.send(*commands)
         return [line for _ in commands for line in self.read_to_ok()]
+
+    def go_out_of_range(self):
+        """Drops every packet from now on, so that nothing that's sent to it is acknowledged."""
+        drop_all = ctypes.create_string_buffer(struct.pack("HBBI", 6, 0, 0, 0))
+        program = struct.pack("HL", 1, ctypes.addressof(drop_all))
+        self.socket.setsockopt(socket.SOL_SOCKET, SO_ATTACH_FILTER, program)
 
     def close(self):
         self.reader.close()
@@ -71,3 +81,17 @@ def station(*channels, memory="2G", files=2048):
             log.seek(0)
             stops = [line for line in log if line.startswith("task stopped")]
             assert not stops, stops[0]
+
+
+@contextlib.contextmanager
+def station_with_patch(patch, *channels, **limits):
+    """The patch has each pack's channels. They all have the same key."""
+    with tempfile.NamedTemporaryFile("w") as file:
+        for pack, patched in patch.items():
+            print(pack, KEY, *patched, file=file, flush=True)
+        with station("--patch", file.name, *channels, **limits):
+            yield
+
+
+def sign_in(pack, **options):
+    return Client(f"pack {pack} {KEY}", **options)
