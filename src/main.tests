@@ -1110,6 +1110,19 @@ test "a connection that's replaced just as it falls silent is told that it was r
   })
 }
 
+test "a connection that's replaced is closed at once, however long it has been silent" {
+  sim.set_max_delay(0s)
+  with_patch(act_one, () => {
+    due = checkpoint().at + 10_000
+    old_socket = net.connect("127.0.0.1", 8090)
+    old_socket.add(greeting("cam1"))
+    wait_until(due + each(-5000, -50, 20))  // The last is while the station takes its last look.
+    _ = write_bytes("second", greeting("cam1"), 0s)
+    expect tasks.limit_waits(30ms, () => read_to_end(old_socket))
+      == "patched cams\nok\nbye replaced\n"
+  })
+}
+
 test "nothing that an old connection sends as it's replaced reaches the new one's channels" {
   with_patch(act_one, () => {
     sign_in(["cam1"])

@@ -1,6 +1,7 @@
 #!/usr/bin/env python3
 """Every pack of a full station comes back, while its old connection is still open."""
 import contextlib
+import socket
 import time
 
 from support.rig import KEY, TOKEN, Client, limit_files, sign_in, station_with_patch
@@ -13,18 +14,26 @@ def full_station(count, memory, **options):
         yield [sign_in(name, **options) for name in names]
 
 
+def expect_in(pack, sent_at):
+    assert pack.read_to_ok() == ["patched a"]
+    assert time.monotonic() - sent_at < 1, "taking over took more than a second"
+
+
 def come_back(count, gap):
-    """Each pack opens one new connection, on time, and a console comes straight after the last."""
+    """Each pack opens one new connection, without waiting for the others, and so does a console."""
     started_at = time.monotonic()
-    packs = []
+    packs, unread = [], []
     for number in range(count):
         time.sleep(max(started_at + number * gap - time.monotonic(), 0))
-        sent_at = time.monotonic()
         packs.append(Client())
-        assert packs[-1].run(f"pack p{number} {KEY}") == ["patched a"]
-        assert time.monotonic() - sent_at < 1, "taking over took more than a second"
+        packs[-1].send(f"pack p{number} {KEY}")
+        unread.append((packs[-1], time.monotonic()))
+        while time.monotonic() - unread[0][1] > 0.25 and len(unread) > 1:
+            expect_in(*unread.pop(0))
 
     console = Client(f"console {TOKEN}")
+    for pack, sent_at in unread:
+        expect_in(pack, sent_at)
     assert [line for line in console.run("list") if "flashed" not in line] == ["channel a 1"]
     assert sum(line.endswith(" online") for line in console.run("packs")) == count
 
@@ -39,6 +48,35 @@ def antenna_fails(count, memory, gap):
         come_back(count, gap)
 
 
+def whatever_became_of_it(lights, last_words, away):
+    """However an old connection is left, it makes way. This machine has just 23 slots to spare."""
+    with full_station(147, "256M", has_poor_link=True) as old:
+        for number in range(lights // 100):
+            old.append(sign_in(f"p{number}"))
+            old[-1].run(*["flash a"] * 100)
+        for pack in old:
+            pack.go_out_of_range()
+            with contextlib.suppress(OSError):
+                last_words(pack)
+        time.sleep(away)
+        come_back(147, gap=0)
+
+
+LAST_WORDS = {
+    "nothing": lambda pack: None,
+    "a ping": lambda pack: pack.send("ping"),
+    "a bad line": lambda pack: pack.send("dance"),
+    "a long line": lambda pack: pack.send("a" * 300),
+    "a hang-up": lambda pack: pack.socket.shutdown(socket.SHUT_WR),
+}
+
 limit_files(4096)
 antenna_fails(1000, "2G", gap=0.002)
 antenna_fails(147, "256M", gap=1 / 147)
+for lights in (0, 10_000):  # That many fill a poor link.
+    for description, last_words in LAST_WORDS.items():
+        print(f"{lights} lights, and then {description}", flush=True)
+        whatever_became_of_it(lights, last_words, away=0.1)
+
+# They've only just been dropped as silent.
+whatever_became_of_it(0, LAST_WORDS["a ping"], away=10.2)
