@@ -1085,6 +1085,19 @@ test "a pack takes over from a connection that reads nothing, and is sent no lig
   })
 }
 
+test "a pack whose connection has ended has time to read the rest, unless it signs in again" {
+  with_patch(act_one, () => {
+    stuck = net.connect("127.0.0.1", 8090)
+    stuck.add(greeting("cam1") + "ping\n".repeat(23_000) + "dance\n")
+    wait(1s)
+    expect_goodbye("stranger", "pack cam1 key0000000000001\n", "bad_key")
+    signs_in = each("cam1", "cam2")
+    expect send("second", greeting(signs_in)) == "patched cams\nok\n"
+    expect read_to_end(stuck).ends_with("ok\nbye bad_command\n") == (signs_in != "cam1")
+    expect send("second", "talk cams\n") == "talking cams\nok\n"
+  })
+}
+
 test "a pack that closes and at once signs in again always gets in" {
   set_time_limit(120s)
   with_patch(act_one, () => {

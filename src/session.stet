@@ -6,6 +6,7 @@ import server/config
 import server/listener { Connection, EndReason }
 import server/rate
 import ./downlink { Downlink, write_timeout }
+import ./lingering
 import ./name { Name }
 import ./outbox
 import ./owner { Call }
@@ -31,6 +32,7 @@ pub const options: listener.Options = listener.Options {
   files_per_connection: 0,
   memory_per_connection: 3 * outbox.max_size,  // a full outbox, and two more in its Downlink
   shutdown_timeout: 4s,
+  queues_new_callers: false,  // A takeover frees a slot, so it mustn't wait while they fill up.
 }
 
 // An eighth of the connections that fit on this machine are kept for consoles and newcomers.
@@ -115,17 +117,23 @@ fn disconnect(seat: Seat) {
 // A pack is off its channels before anything waits for it to read.
 fn handle_pack(edit connection: Connection, name: Name, has_key: Bool) fails EndReason {
   var downlink = Downlink(connection.socket)
+  if has_key { lingering.displace(name, connection.socket) }
   goodbye = serve_pack(edit connection, edit downlink, name, has_key) catch reason {
-    if reason is not :aborted { downlink.finish() }
-    fail reason
+    if reason is :aborted { fail reason }
+    if not has_key or lingering.is_allowed(name, connection.socket) {
+      downlink.finish()
+      fail reason
+    }
+
+    Goodbye.replaced
   }
 
   // Nothing waits for one that's been replaced, or a few stuck ones could keep the next pack out.
-  if goodbye is :replaced {
+  if has_key and not lingering.is_allowed(name, connection.socket) {
     downlink.add(protocol.format_goodbye(goodbye))
     downlink.send_what_fits()
     if downlink.is_behind() { fail :aborted }
-    return
+    return lingering.hang_up(connection.socket)
   }
 
   downlink.finish()
@@ -246,7 +254,16 @@ fn read_pack_line(
   is_behind: Bool,
 ) -> List<u8>? fails EndReason {
   time_left = due - Clock.monotonic()
-  if time_left < last_look { return read_late_line(edit connection) }
+  if time_left < last_look {
+    return tasks.limit_waits(last_look, () => {
+      connection.read_line_or(
+        max_line_size,
+        roster.output_added(seat.pack),
+        () => not Roster.holds(seat),
+      )
+    })
+  }
+
   tasks.limit_waits(if is_behind { write_retry } else { time_left }, () => {
     connection.read_line_or(
       max_line_size,
@@ -261,13 +278,9 @@ fn read_pack_line(
 // The listener's own timeouts start again at each byte, so this limits the whole line.
 fn read_line(edit connection: Connection, timeout: Duration) -> List<u8> fails EndReason {
   tasks.limit_waits(timeout, () => connection.read_line(max_line_size)) catch :idle {
-    read_late_line(edit connection)
+    // If the station was held up, a wait can time out though its line arrived in time.
+    tasks.limit_waits(last_look, () => connection.read_line(max_line_size))
   }
-}
-
-// If the station was held up, a wait can time out though its line arrived in time.
-fn read_late_line(edit connection: Connection) -> List<u8> fails EndReason {
-  tasks.limit_waits(last_look, () => connection.read_line(max_line_size))
 }
 
 fn run_pack_command(seat: Seat, command: PackCommand) -> Reply fails EndReason {
