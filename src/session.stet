@@ -119,9 +119,8 @@ fn handle_pack(edit connection: Connection, name: Name, has_key: Bool) fails End
   var downlink = Downlink(connection.socket)
   if has_key { lingering.displace(name, connection.socket) }
   goodbye = serve_pack(edit connection, edit downlink, name, has_key) catch reason {
-    if reason is :aborted { fail reason }
     if not has_key or lingering.is_allowed(name, connection.socket) {
-      downlink.finish()
+      if reason is not :aborted { downlink.finish() }
       fail reason
     }
 
@@ -132,7 +131,7 @@ fn handle_pack(edit connection: Connection, name: Name, has_key: Bool) fails End
   if has_key and not lingering.is_allowed(name, connection.socket) {
     downlink.add(protocol.format_goodbye(goodbye))
     downlink.send_what_fits()
-    if downlink.is_behind() { fail :aborted }
+    if downlink.is_behind() { return net.reset(connection.socket) }
     return lingering.hang_up(connection.socket)
   }
 

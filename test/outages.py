@@ -8,18 +8,18 @@ from support.rig import KEY, TOKEN, Client, limit_files, sign_in, station_with_p
 
 
 @contextlib.contextmanager
-def full_station(count, memory, **options):
+def full_station(count, memory, channel, **options):
     names = [f"p{number}" for number in range(count)]
-    with station_with_patch({name: ["a"] for name in names}, "a:1", memory=memory):
+    with station_with_patch({name: [channel] for name in names}, f"{channel}:1", memory=memory):
         yield [sign_in(name, **options) for name in names]
 
 
-def expect_in(pack, sent_at):
-    assert pack.read_to_ok() == ["patched a"]
+def expect_in(channel, pack, sent_at):
+    assert pack.read_to_ok() == [f"patched {channel}"]
     assert time.monotonic() - sent_at < 1, "taking over took more than a second"
 
 
-def come_back(count, gap):
+def come_back(count, channel, gap):
     """Each pack opens one new connection, without waiting for the others, and so does a console."""
     started_at = time.monotonic()
     packs, unread = [], []
@@ -29,37 +29,39 @@ def come_back(count, gap):
         packs[-1].send(f"pack p{number} {KEY}")
         unread.append((packs[-1], time.monotonic()))
         while time.monotonic() - unread[0][1] > 0.25 and len(unread) > 1:
-            expect_in(*unread.pop(0))
+            expect_in(channel, *unread.pop(0))
 
     console = Client(f"console {TOKEN}")
     for pack, sent_at in unread:
-        expect_in(pack, sent_at)
-    assert [line for line in console.run("list") if "flashed" not in line] == ["channel a 1"]
+        expect_in(channel, pack, sent_at)
+    listed = [line for line in console.run("list") if not line.startswith("flashed")]
+    assert listed == [f"channel {channel} 1"]
     assert sum(line.endswith(" online") for line in console.run("packs")) == count
 
 
 def antenna_fails(count, memory, gap):
-    with full_station(count, memory) as old:
+    with full_station(count, memory, "a") as old:
         old[-1].run("talk a")
         old[-2].run("talk a")
         for pack in old:
             pack.go_out_of_range()
         time.sleep(2)
-        come_back(count, gap)
+        come_back(count, "a", gap)
 
 
 def whatever_became_of_it(lights, last_words, away):
     """However an old connection is left, it makes way. This machine has just 23 slots to spare."""
-    with full_station(147, "256M", has_poor_link=True) as old:
+    channel = "a" * 32
+    with full_station(147, "256M", channel, has_poor_link=True) as old:
         for number in range(lights // 100):
             old.append(sign_in(f"p{number}"))
-            old[-1].run(*["flash a"] * 100)
+            old[-1].run(*[f"flash {channel}"] * 100)
         for pack in old:
             pack.go_out_of_range()
             with contextlib.suppress(OSError):
                 last_words(pack)
         time.sleep(away)
-        come_back(147, gap=0)
+        come_back(147, channel, gap=0)
 
 
 LAST_WORDS = {
@@ -73,7 +75,7 @@ LAST_WORDS = {
 limit_files(4096)
 antenna_fails(1000, "2G", gap=0.002)
 antenna_fails(147, "256M", gap=1 / 147)
-for lights in (0, 10_000):  # That many fill a poor link.
+for lights in (0, 3500):  # That many fill a poor link.
     for description, last_words in LAST_WORDS.items():
         print(f"{lights} lights, and then {description}", flush=True)
         whatever_became_of_it(lights, last_words, away=0.1)
