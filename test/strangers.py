@@ -1,0 +1,54 @@
+#!/usr/bin/env python3
+"""Strangers who are turned away keep sending, and come back. Keys and tokens still get in."""
+import concurrent.futures
+import socket
+import time
+
+from support.rig import KEY, PORT, TOKEN, Client, limit_files, sign_in, station_with_patch
+
+BAD_KEY = "pack sm key0000000000bad"
+
+
+def flood(line, count, seconds):
+    """Each stranger sends its line and then a byte every 0.1 s, and starts again once that fails."""
+    strangers = [None] * count
+    ends_at = time.monotonic() + seconds
+    while (round_at := time.monotonic()) < ends_at:
+        for index, stranger in enumerate(strangers):
+            try:
+                if stranger:
+                    stranger.send(b"x")
+                else:
+                    strangers[index] = stranger = socket.create_connection(("127.0.0.1", PORT))
+                    stranger.send(f"{line}\n".encode())
+            except ConnectionError:
+                if stranger:
+                    stranger.close()
+                strangers[index] = None
+        time.sleep(max(round_at + 0.1 - time.monotonic(), 0))
+
+
+def expect_goodbye(line, reason):
+    client = Client()
+    client.send(line)
+    assert client.reader.read() == f"bye {reason}\n"
+
+
+def bad_keys():
+    with station_with_patch({"sm": ["a"], "cam": ["a"]}, "a:1"):
+        cam = sign_in("cam")
+        assert cam.run("talk a") == ["talking a"]
+        with concurrent.futures.ProcessPoolExecutor(1) as pool:
+            flooding = pool.submit(flood, BAD_KEY, count=1400, seconds=6)
+            while not flooding.done():
+                for greeting in (f"pack sm {KEY}", f"console {TOKEN}"):
+                    Client(greeting).close()
+                assert cam.run("ping") == []
+                time.sleep(0.05)
+            flooding.result()
+        assert Client(f"console {TOKEN}").run("list") == ["channel a 1", "talking a cam"]
+        expect_goodbye(BAD_KEY, "bad_key")
+
+
+limit_files(4096)
+bad_keys()
