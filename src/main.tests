@@ -1044,6 +1044,44 @@ test "bad keys disturb nobody, and lock nobody out" {
   })
 }
 
+// What a stranger sends, and its `bye`, to a station with a patch and to one without.
+table Stranger | text: Str                    | with_patch: Str | without_patch: Str {
+  wrong_key    | "pack sm key0000000000002\n" | "bad_key"       | "bad_command"
+  no_key       | "pack sm\n"                  | "bad_key"       | "name_taken"
+  wrong_token  | "console key0000000000001\n" | "bad_token"     | "bad_token"
+  wrong_word   | "dance\n"                    | "bad_command"   | "bad_command"
+  blank        | "\n"                         | "bad_command"   | "bad_command"
+  unfinished   | "pack sm"                    | "silent"        | "silent"
+  mute         | ""                           | "silent"        | "silent"
+}
+
+// After its `bye`, the station reads no more from it, so it can't keep its slot by sending.
+fn expect_shut_out(text: Str, reason: Str) {
+  socket = net.connect("127.0.0.1", 8090)
+  socket.add(text)
+  expect read_to_end(socket) == "bye {reason}\n"
+  _ = Net.write(socket, "x")
+  wait(50ms)
+  expect Net.write(socket, "x") is :closed
+}
+
+test "whatever a stranger is turned away for, it gets its bye and can't stay" {
+  stranger = each(Stranger.all)
+  with_patch(act_one, () => expect_shut_out(stranger.text, stranger.with_patch))
+}
+
+test "a stranger whose line is too long can't stay" {
+  with_patch(act_one, () => expect_shut_out("a".repeat(300) + each("", "\n"), "bad_command"))
+}
+
+test "without a patch, a stranger that's turned away can't stay either" {
+  stranger = each(Stranger.all)
+  with_station(() => {
+    connect("sm", [])
+    expect_shut_out(stranger.text, stranger.without_patch)
+  })
+}
+
 fn press_in_turn(channel: Str, packs: [Str]) {
   for pack in packs { expect send(pack, "talk {channel}\n").ends_with("ok\n") }
 }

@@ -34,21 +34,45 @@ def expect_goodbye(line, reason):
     assert client.reader.read() == f"bye {reason}\n"
 
 
+def sign_in_during(talker, line, count, seconds):
+    with concurrent.futures.ProcessPoolExecutor(1) as pool:
+        flooding = pool.submit(flood, line, count, seconds)
+        while not flooding.done():
+            for greeting in (f"pack sm {KEY}", f"console {TOKEN}"):
+                Client(greeting).close()
+            assert talker.run("ping") == []
+            time.sleep(0.05)
+        flooding.result()
+
+
 def bad_keys():
     with station_with_patch({"sm": ["a"], "cam": ["a"]}, "a:1"):
         cam = sign_in("cam")
         assert cam.run("talk a") == ["talking a"]
-        with concurrent.futures.ProcessPoolExecutor(1) as pool:
-            flooding = pool.submit(flood, BAD_KEY, count=1400, seconds=6)
-            while not flooding.done():
-                for greeting in (f"pack sm {KEY}", f"console {TOKEN}"):
-                    Client(greeting).close()
-                assert cam.run("ping") == []
-                time.sleep(0.05)
-            flooding.result()
+        sign_in_during(cam, BAD_KEY, count=1400, seconds=6)
         assert Client(f"console {TOKEN}").run("list") == ["channel a 1", "talking a cam"]
         expect_goodbye(BAD_KEY, "bad_key")
 
 
+def on_a_full_station(line, reason):
+    """It has just 23 slots to spare."""
+    names = [f"p{number}" for number in range(146)]
+    with station_with_patch({name: ["a"] for name in ["sm", *names]}, "a:1", memory="256M"):
+        packs = [sign_in(name) for name in names]
+        sign_in_during(packs[0], line, count=100, seconds=1)
+        if reason:
+            expect_goodbye(line, reason)
+
+
 limit_files(4096)
 bad_keys()
+for line, reason in [
+    (BAD_KEY, "bad_key"),
+    (f"console {KEY}", "bad_token"),
+    ("dance", "bad_command"),
+    ("a" * 300, "bad_command"),
+    ("a" * 50_000, "bad_command"),
+    ("GET / HTTP/1.1", None),  # The listener ends this one without a word.
+]:
+    print(line[:30], flush=True)
+    on_a_full_station(line, reason)
