@@ -21,7 +21,7 @@
 15. Once the console has its `ok` for `limit CHANNEL N`, that channel's limit is N.
 16. Nobody waits while a floor is free.
 17. No key that the station starts with is a channel's name.
-18. A connection that has been replaced never keeps out a right key or a right token.
+18. A connection that has been replaced or turned away never keeps out a right key or a right token.
 
 ## Other rules
 - A pack may talk on several channels, and one release ends them all.
@@ -39,6 +39,7 @@
 - A pack or a console is dropped, with no `bye`, if its socket is full and takes nothing for 5 seconds. Until then, a pack's commands are still carried out at once.
 - When a pack's connection ends, it leaves its channels first, and then has 5 seconds to read what was being sent.
 - A connection that's replaced doesn't get those 5 seconds, since the next newcomer may need its room. If its socket is full, it's dropped with no `bye`. The notices that were waiting for it go to nobody. One that had already ended loses what's left of that time when its pack's key is given again.
+- A connection that's turned away before it has signed in is closed straight after its `bye`. If it goes on sending, it's reset, and may then miss the `bye`.
 - A console has 10 minutes to send each line, and a new connection has 10 seconds to send its first. As for a pack, part of a line buys no time. A line that arrives in time counts, even if the station is held up.
 - There's room for 1,000 packs, and consoles don't count toward that. A small machine takes only as many as could all fall behind at once, about 150 for each 256 MB, and keeps an eighth of its connections for consoles and newcomers.
 - A line may have 256 bytes, and end in LF or CR LF. A longer or blank one is a `bad_command`.

@@ -67,10 +67,14 @@ pub fn handle_connection(edit connection: Connection, tokens: config.Tokens, key
   claim never uses Roster.sign_out except [disconnect]
 
   connection.mark_idle()
-  match protocol.parse_greeting(read_line(edit connection, pack_idle_timeout)) {
+  line = read_line(edit connection, pack_idle_timeout) catch reason {
+    return turn_away(connection.socket, goodbye_for(reason))
+  }
+
+  match protocol.parse_greeting(line) {
     some(:pack(word, key)) => {
       pack = identify(word, key, keys) catch goodbye {
-        return say_goodbye(edit connection, goodbye)
+        return turn_away(connection.socket, goodbye)
       }
 
       handle_pack(edit connection, pack, has_key: keys is not none)
@@ -78,12 +82,19 @@ pub fn handle_connection(edit connection: Connection, tokens: config.Tokens, key
     some(:console(token)) => {
       match auth_throttle.verify_token_text(connection.socket, token, tokens) {
         :valid(director) => serve_console(edit connection, director)
-        :invalid => say_goodbye(edit connection, :bad_token)
-        :try_later => say_goodbye(edit connection, :try_later)
+        :invalid => turn_away(connection.socket, :bad_token)
+        :try_later => turn_away(connection.socket, :try_later)
       }
     }
-    none => say_goodbye(edit connection, :bad_command)
+    none => turn_away(connection.socket, :bad_command)
   }
+}
+
+// Ends a connection that never signed in. It has been sent nothing, so its socket has room. Left to
+// the listener, it would keep its slot for as long as it went on sending.
+fn turn_away(socket: net.ConnId, goodbye: Goodbye?) {
+  if goodbye is some(given) { _ = Net.write_some(socket, protocol.format_goodbye(given)) }
+  lingering.hang_up(socket)
 }
 
 // Wrong keys aren't throttled as wrong tokens are, or one client could lock out its whole gateway.
@@ -126,6 +137,8 @@ fn handle_pack(edit connection: Connection, name: Name, has_key: Bool) fails End
 
     Goodbye.replaced
   }
+
+  if goodbye is :name_taken | :station_full { return turn_away(connection.socket, goodbye) }
 
   // Nothing waits for one that's been replaced, or a few stuck ones could keep the next pack out.
   if has_key and not lingering.is_allowed(name, connection.socket) {
@@ -343,13 +356,17 @@ fn say_goodbye(edit connection: Connection, goodbye: Goodbye) fails EndReason {
 
 // The listener calls this whenever a connection ends, unless handle_connection returned normally.
 pub fn on_end(socket: net.Conn, reason: EndReason) {
-  goodbye: Goodbye = match reason {
+  if goodbye_for(reason) is some(goodbye) {
+    _ = Net.write(socket, protocol.format_goodbye(goodbye))
+  }
+}
+
+fn goodbye_for(reason: EndReason) -> Goodbye? {
+  match reason {
     :full => :station_full
     :idle => :silent
     :too_long => :bad_command
     :draining => :shutting_down
-    :stopped(_) | :closed | :aborted => return
+    :stopped(_) | :closed | :aborted => none
   }
-
-  _ = Net.write(socket, protocol.format_goodbye(goodbye))
 }
