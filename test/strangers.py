@@ -54,6 +54,20 @@ def bad_keys():
         expect_goodbye(BAD_KEY, "bad_key")
 
 
+def all_connect_first():
+    """Right keys and tokens are among 1,400 strangers, and all connect before any of them sends."""
+    with station_with_patch({"sm": ["a"]}, "a:1"):
+        lines = ([BAD_KEY] * 20 + [f"pack sm {KEY}"] + [BAD_KEY] * 20 + [f"console {TOKEN}"]) * 35
+        clients = [Client() for _ in lines]
+        time.sleep(0.5)
+        for client, line in zip(clients, lines):
+            if line == BAD_KEY:
+                client.send(line)
+                assert client.reader.read() == "bye bad_key\n"
+            else:
+                client.run(line)
+
+
 def on_a_full_station(line, reason):
     """It has just 23 slots to spare."""
     names = [f"p{number}" for number in range(146)]
@@ -66,6 +80,7 @@ def on_a_full_station(line, reason):
 
 limit_files(4096)
 bad_keys()
+all_connect_first()
 for line, reason in [
     (BAD_KEY, "bad_key"),
     (f"console {KEY}", "bad_token"),
