@@ -69,7 +69,7 @@ pub fn run(room: Size) {
   has_listened = listener.serve(
     address.host,
     address.port,
-    session.options,
+    session.options(has_patch: keys is not none),
     port => Console.line("listening on {address.line_with_port(port)}"),
     connection => session.handle_connection(edit connection, console_tokens, keys),
     session.on_end,

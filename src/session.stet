@@ -26,7 +26,7 @@ const write_retry = 50ms  // how often a full socket is tried again
 // outboxes. It goes by the pack's name, so it outlasts a connection.
 const flash_rate = rate.Rate { name: "flashes", n: 20, per: 1s, burst: 100 }
 
-pub const options: listener.Options = listener.Options {
+const options_for_packs: listener.Options = listener.Options {
   idle_timeout: pack_idle_timeout,
   write_timeout,
   files_per_connection: 0,
@@ -37,7 +37,18 @@ pub const options: listener.Options = listener.Options {
 
 // An eighth of the connections that fit on this machine are kept for consoles and newcomers.
 pub fn room_for_packs() -> Size {
-  (options.effective_max_connections() / 8 * 7).clamp(0, roster.max_packs)
+  (options_for_packs.effective_max_connections() / 8 * 7).clamp(0, roster.max_packs)
+}
+
+// With a patch, each pack keeps one slot at most, so the rest are for consoles and newcomers, which
+// need about 20 KB each. The memory of that eighth is enough for four times the slots in all.
+// Without one, any slot may hold a pack that's gone, and all that it has yet to read.
+pub fn options(has_patch: Bool) -> listener.Options {
+  memory = options_for_packs.memory_per_connection
+  listener.Options {
+    ..options_for_packs,
+    memory_per_connection: if has_patch { memory / 4 } else { memory },
+  }
 }
 
 // There are keys just if the station has a patch.

@@ -8,10 +8,10 @@ from support.rig import KEY, TOKEN, Client, limit_files, sign_in, station_with_p
 
 
 @contextlib.contextmanager
-def full_station(count, memory, channel, **options):
+def full_station(count, channel, has_poor_link=False, **limits):
     names = [f"p{number}" for number in range(count)]
-    with station_with_patch({name: [channel] for name in names}, f"{channel}:1", memory=memory):
-        yield [sign_in(name, **options) for name in names]
+    with station_with_patch({name: [channel] for name in names}, f"{channel}:1", **limits):
+        yield [sign_in(name, has_poor_link=has_poor_link) for name in names]
 
 
 def expect_in(channel, pack, sent_at):
@@ -40,7 +40,7 @@ def come_back(count, channel, gap):
 
 
 def antenna_fails(count, memory, gap):
-    with full_station(count, memory, "a") as old:
+    with full_station(count, "a", memory=memory) as old:
         old[-1].run("talk a")
         old[-2].run("talk a")
         for pack in old:
@@ -50,9 +50,9 @@ def antenna_fails(count, memory, gap):
 
 
 def whatever_became_of_it(lights, last_words, away):
-    """However an old connection is left, it makes way. This machine has just 23 slots to spare."""
+    """However an old connection is left, it makes way. There are only files for 23 more."""
     channel = "a" * 32
-    with full_station(147, "256M", channel, has_poor_link=True) as old:
+    with full_station(147, channel, has_poor_link=True, memory="256M", files=272) as old:
         for number in range(lights // 100):
             old.append(sign_in(f"p{number}"))
             old[-1].run(*[f"flash {channel}"] * 100)

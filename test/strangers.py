@@ -57,7 +57,7 @@ def bad_keys():
 def all_connect_first():
     """Right keys and tokens are among 1,400 strangers, and all connect before any of them sends."""
     with station_with_patch({"sm": ["a"]}, "a:1"):
-        lines = ([BAD_KEY] * 20 + [f"pack sm {KEY}"] + [BAD_KEY] * 20 + [f"console {TOKEN}"]) * 35
+        lines = ([BAD_KEY] * 50 + [f"pack sm {KEY}"] + [BAD_KEY] * 50 + [f"console {TOKEN}"]) * 14
         clients = [Client() for _ in lines]
         time.sleep(0.5)
         for client, line in zip(clients, lines):
@@ -69,9 +69,9 @@ def all_connect_first():
 
 
 def on_a_full_station(line, reason):
-    """It has just 23 slots to spare."""
+    """It has only enough files for some 23 more connections."""
     names = [f"p{number}" for number in range(146)]
-    with station_with_patch({name: ["a"] for name in ["sm", *names]}, "a:1", memory="256M"):
+    with station_with_patch({name: ["a"] for name in ["sm", *names]}, "a:1", files=272):
         packs = [sign_in(name) for name in names]
         sign_in_during(packs[0], line, count=100, seconds=1)
         if reason:

@@ -96,9 +96,9 @@ with patched_station(1000):
 with patched_station(1):
     again_and_again()
 
-# This machine has room for 35 packs, and only 7 more connections.
+# This machine has room for 35 packs, and files for only 7 more connections.
 for hundreds in (1, 20):
-    with patched_station(35, memory="64M"):
+    with patched_station(35, memory="64M", files=68):
         stuck(35, hundreds)
-with patched_station(35, memory="64M"):
+with patched_station(35, memory="64M", files=68):
     restless(35)
