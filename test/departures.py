@@ -1,0 +1,64 @@
+#!/usr/bin/env python3
+"""Most of a long queue goes at once, and nobody else is kept waiting."""
+import time
+
+from support.rig import KEY, TOKEN, Client, limit_files, sign_in, station_with_patch
+
+NAMES = [f"p{number}" for number in range(999)]
+
+
+def queue_up(channels):
+    packs = []
+    for name in NAMES:
+        packs.append(sign_in(name))
+        packs[-1].run(*(f"talk {channel}" for channel in channels))
+        if len(packs) % 333 == 0:
+            for pack in packs:
+                pack.run("ping")
+    return packs
+
+
+def all_take_over():
+    with station_with_patch({name: ["a"] for name in NAMES}, "a:2", memory="4G", files=4096):
+        old = queue_up(["a"])
+        new = [Client() for _ in old]
+        started_at = time.monotonic()
+        for pack, name in zip(new, NAMES):
+            pack.send(f"pack {name} {KEY}")
+        for pack in new:
+            assert pack.read_to_ok() == ["patched a"]
+        assert time.monotonic() - started_at < 1, "taking over took more than a second"
+        assert Client(f"console {TOKEN}").run("list") == ["channel a 2"]
+
+
+def all_but_99_go(go):
+    channels = [f"channel-{number}" for number in range(16)]
+    patch = {**{name: channels for name in NAMES}, "sm": ["own"]}
+    with station_with_patch(patch, *(f"{channel}:2" for channel in channels), "own:1"):
+        packs = queue_up(channels)
+        sm = sign_in("sm")
+        for pack in packs[:900]:
+            go(pack)
+        time.sleep(0.02)
+        pressed_at = time.monotonic()
+        assert sm.run("talk own") == ["talking own"]
+        waited = time.monotonic() - pressed_at
+        assert waited < 0.25, f"a talk on another channel waited {waited:.2f} s"
+
+        expected = []
+        for channel in channels:
+            expected += [f"channel {channel} 2", *(f"talking {channel} p{n}" for n in (900, 901))]
+            expected += [f"waiting {channel} {place} p{901 + place}" for place in range(1, 98)]
+        time.sleep(0.5)
+        listed = Client(f"console {TOKEN}").run("list")
+        assert listed == expected + ["channel own 1", "talking own sm"]
+
+        for position, pack in enumerate(packs[900:]):
+            last_told = {line.split()[1]: line for line in pack.run("ping")}
+            standing = "talking {}" if position < 2 else f"waiting {{}} {position - 1}"
+            assert last_told == {channel: standing.format(channel) for channel in channels}
+
+
+limit_files(4096)
+all_take_over()
+all_but_99_go(Client.close)
