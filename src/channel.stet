@@ -247,6 +247,7 @@ pub fn Channel.release(edit self, pack: Name) -> List<Notice> {
   claim every notice in result { @bears_out(notice) }
   claim every notice in result { notice.event is :standing(_) and (old @line).has(notice.to) }
   claim tells_of_changes(old self, self, result)
+  claim result.size <= 2
 
   position = @line.find(pack) else return []
   _ = @line.remove(position)

@@ -395,6 +395,12 @@ pub fn Station.handle(edit self, request: Request, now: Moment) -> Outcome {
     }
   }
 
+  // However long a queue is, it takes two notices at most for a pack to go from it. So the work
+  // doesn't grow with the square of the number that go at once.
+  claim if request is :pack(_, :leave(_) | :release | :disconnect) | :console(:unpatch(_, _)) {
+    result.notices.size <= 2 * @channels.size
+  }
+
   // No notice is left out. A pack is told whenever its standing changes, or it presses talk.
   claim every i in 0..@channels.size {
     tells_of_changes((old @channels)[i], @channels[i], result.notices)

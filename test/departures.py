@@ -37,8 +37,7 @@ def all_but_99_go(go):
     with station_with_patch(patch, *(f"{channel}:2" for channel in channels), "own:1"):
         packs = queue_up(channels)
         sm = sign_in("sm")
-        for pack in packs[:900]:
-            go(pack)
+        newcomers = [go(pack, name) for pack, name in zip(packs[:900], NAMES)]  # They stay open.
         time.sleep(0.02)
         pressed_at = time.monotonic()
         assert sm.run("talk own") == ["talking own"]
@@ -59,6 +58,15 @@ def all_but_99_go(go):
             assert last_told == {channel: standing.format(channel) for channel in channels}
 
 
+def take_over(_pack, name):
+    newcomer = Client()
+    newcomer.send(f"pack {name} {KEY}")
+    return newcomer
+
+
 limit_files(4096)
 all_take_over()
-all_but_99_go(Client.close)
+all_but_99_go(lambda pack, _name: pack.close())
+all_but_99_go(lambda pack, _name: pack.send("release"))
+all_but_99_go(lambda pack, _name: pack.send("dance"))
+all_but_99_go(take_over)
