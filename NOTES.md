@@ -22,6 +22,7 @@
 16. Nobody waits while a floor is free.
 17. No key that the station starts with is a channel's name.
 18. A connection that has been replaced or turned away never keeps out a right key or a right token.
+19. However many packs go at once, those that stay keep their order, and each ends up told its true place.
 
 ## Other rules
 - A pack may talk on several channels, and one release ends them all.

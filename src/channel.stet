@@ -38,6 +38,9 @@ pub type Channel {
   // The packs that are pressing talk, in the order that they pressed it. The first `limit` of them
   // have the floor and the rest are waiting, so nobody has to be moved from a queue to a floor.
   pub readonly line: List<Name> = [],
+  // Those who wait at this position or later have moved up, and are owed their new places. They're
+  // told by `tell_places`, just once however many have gone from ahead of them.
+  pub readonly moved_from: Size? = none,
   pub readonly light_count: Int = 0,
   // Each pack's latest light, oldest first, so that one that keeps flashing can't hide the others.
   pub readonly latest_lights: List<Light> = [],
@@ -52,6 +55,9 @@ pub type Channel {
   claim every method except [patch, unpatch] { identical(@patched, old @patched) }
   claim every method { (@patched is none) == (old @patched is none) }
   claim every method except [join, connect, leave, unpatch] { @members == old @members }
+  claim every method except [release, leave, unpatch, tell_places] {
+    @moved_from == old @moved_from
+  }
   claim every method except [flash] { @light_count == old @light_count }
   claim every method except [set_limit] { @limit == old @limit }
   claim every method { @name == old @name }
@@ -66,13 +72,28 @@ pub spec fn nobody_overtakes(before: [Name], after: [Name]) -> Bool {
   }
 }
 
-// Whether every pack that has got the floor, moved up the queue or left the line is sent a notice.
+// Whether the pack at this position in the line has yet to be told its place.
+pub spec fn Channel.owes_place(self, position: Int) -> Bool {
+  @moved_from is some(first) and first <= position and @limit <= position
+}
+
+// Whether it owes no places, and is otherwise just as it was.
+pub spec fn Channel.is_settled_from(self, before: Channel) -> Bool {
+  identical(self, Channel { ..before, moved_from: none })
+}
+
+// Whether every pack that has got the floor, moved up the queue or left the line is sent a notice,
+// or else is owed its place. A place that was owed before is sent, or is still owed.
 pub spec fn tells_of_changes(before: Channel, after: Channel, notices: [Notice]) -> Bool {
   every i in 0..before.line.size {
     pack = before.line[i]
-    is_unchanged = (after.line.get(i) == pack and after.limit == before.limit)
+    is_unchanged = (after.line.get(i) == pack
+        and after.limit == before.limit
+        and not before.owes_place(i))
       or (i < before.limit and after.stands(pack, :talking))
-    is_unchanged or tells_standing(notices, pack, before.name)
+    is_owed = (after.line.get(i) == pack and after.owes_place(i))
+      or (after.line.get(i - 1) == pack and after.owes_place(i - 1))
+    is_unchanged or is_owed or tells_standing(notices, pack, before.name)
   }
 }
 
@@ -252,9 +273,25 @@ pub fn Channel.release(edit self, pack: Name) -> List<Notice> {
   position = @line.find(pack) else return []
   _ = @line.remove(position)
 
-  // Everyone behind it moves up, which is news to all but those who were already talking.
+  // Everyone behind it moves up. If it had a floor, the first in the queue gets that.
+  @moved_from = min(@moved_from else position, position)
   var notices: List<Notice> = [@notice(pack, :standing(:off))]
-  for moved in max(position, @limit - 1)..@line.size { notices.push(@standing_notice(moved)) }
+  if position < @limit <= @line.size { notices.push(@standing_notice(@limit - 1)) }
+  notices
+}
+
+// Tells the packs that are owed their places.
+pub fn Channel.tell_places(edit self) -> List<Notice> {
+  claim @is_settled_from(old self)
+  claim every notice in result {
+    @bears_out(notice) and notice.event is :standing(:waiting(_))
+  }
+
+  claim tells_of_changes(old self, self, result)
+
+  first = @moved_from.take() else return []
+  var notices = List<Notice>()
+  for moved in max(first, @limit)..@line.size { notices.push(@standing_notice(moved)) }
   notices
 }
 

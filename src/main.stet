@@ -24,7 +24,7 @@ claim never uses Requests except [owner.ask, owner.run]
 claim never uses mailbox.call except [owner.ask]
 claim never uses owner.ask except [session.handle_connection]
 claim never uses Station.handle except [owner.answer]
-claim before owner.answer(_, _) inside mailbox.serve { true }
+claim before owner.answer(_, _) inside mailbox.serve_batches { true }
 
 // A base station for party-line beltpacks. Set CONSOLE_TOKENS to NAME:TOKEN for the console.
 data Options {

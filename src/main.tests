@@ -1219,6 +1219,45 @@ test "a takeover doesn't give a pack a new burst of flashes" {
   })
 }
 
+type Going = release | leave | hang_up | bad_line | take_over | be_unpatched
+
+test "however many go at once, and however they go, the rest are told their true places" (
+  goings: [Going?; 8],
+) {
+  packs = List.filled_by(goings.size, number => "p{number}")
+  with_patch_on("a:2", packs.map(pack => "{pack} key0000000000001 a\n").join(""), () => {
+    connect_console()
+    var heard = packs.map(pack => send(pack, "pack {pack} key0000000000001\ntalk a\n"))
+
+    // It's held up, so that it finds them all waiting.
+    main_host().pause(1s)
+    for number, pack in packs {
+      going = goings[number] else continue
+      match going {
+        :release => _ = write_bytes(pack, "release\n", 0s)
+        :leave => _ = write_bytes(pack, "leave a\n", 0s)
+        :hang_up => close(pack)
+        :bad_line => _ = write_bytes(pack, "dance\n", 0s)
+        :take_over => _ = write_bytes("new-{pack}", "pack {pack} key0000000000001\n", 0s)
+        :be_unpatched => _ = write_bytes("console", "unpatch {pack} a\n", 0s)
+      }
+    }
+
+    wait(1100ms)
+    var ahead = 0, listed = "channel a 2\n"
+    for number, pack in packs {
+      if goings[number] is not none { continue }
+      standing = if ahead < 2 { "talking a" } else { "waiting a {ahead - 1}" }
+      heard[number].add(receive(pack))
+      expect heard[number].lines().last_where(line => line != "ok") == standing
+      listed.add("{standing} {pack}\n")
+      ahead += 1
+    }
+
+    expect send("console", "list\n").ends_with("{listed}ok\n")
+  })
+}
+
 test "an unpatch takes a pack off just that channel, until it's patched again" {
   with_patch(act_one, () => {
     sign_in(["sm", "cam1", "cam2"])

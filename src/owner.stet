@@ -13,19 +13,38 @@ pub shared port Requests = mailbox.Mailbox<Call, Reply>
 // Answers requests until it's canceled.
 pub fn run(initial: Station) {
   claim never uses network  // So no pack's socket can hold it up.
-  claim never uses Roster except [take_call]
+  claim never uses Roster except [take_calls]
   claim never uses answer except [take_call]
   claim never uses Station.handle except [answer]
   claim never uses Station.disconnect except [Station.handle, deliver]
+  claim never uses Station.tell_places except [take_calls]
   claim never uses Station.with_patch
 
   var station = copy initial
-  mailbox.serve(Requests, call => {
-    claim before take_call(_, taken) { taken == call }
-    claim take_call.calls.size == 1
+  mailbox.serve_batches(Requests, Size.largest(), calls => {
+    claim before take_calls(_, taken) { taken == calls }
+    claim take_calls.calls.size == 1
 
-    take_call(edit station, call)
+    take_calls(edit station, calls)
   })
+}
+
+// Takes all the calls that are waiting. Those who moved up a queue are told at the end, which is
+// still before any reply is sent, and before any connection can look in its outbox.
+fn take_calls(edit station: Station, calls: [Call]) -> List<Reply> {
+  // Each call is taken once, in its turn.
+  claim before take_call(_, taken) { calls.get(take_call.calls.size) == taken }
+  claim take_call.calls.size == calls.size
+
+  // No place is left owing.
+  claim every channel in station.channels { channel.moved_from is none }
+  claim after Station.tell_places returned places { Roster.post(places) called }
+
+  claim never uses Roster except [take_call, Roster.post]
+
+  replies = calls.map(call => take_call(edit station, call))
+  _ = Roster.post(station.tell_places())  // Places take no room, so no outbox overflows.
+  replies
 }
 
 fn take_call(edit station: Station, call: Call) -> Reply {

@@ -26,6 +26,8 @@ shared type Witness {
   real: Packs = roster.new(),
   presses: List<Press> = [],
   press_count: Int = 0,
+  // From when a pack leaves a line, until any connection next takes its output or signs out.
+  are_places_owed: Bool = false,
   flashers: Flashers = Map(),
   are_lights_in_order: Bool = true,
   // The stage's last limit to get `ok`, and any that a console is still asking for.
@@ -37,6 +39,7 @@ Witness is Roster {
 
   fn sign_out(edit self, seat: Seat) {
     if @real.holds(seat) { expect not @presses.any(press => press.pack == seat.pack) }
+    @are_places_owed = false
     @real.sign_out(seat)
   }
 
@@ -53,7 +56,10 @@ Witness is Roster {
     @real.has_output(pack)
   }
 
-  fn take_output(edit self, seat: Seat) -> Text? { @real.take_output(seat) }
+  fn take_output(edit self, seat: Seat) -> Text? {
+    @are_places_owed = false
+    @real.take_output(seat)
+  }
 
   fn post(edit self, notices: [Notice]) -> List<Name> {
     for notice in notices { @record(notice) }
@@ -72,8 +78,10 @@ fn Witness.record(edit self, notice: Notice) {
   match (notice.event, found) {
     (:light(_) | :patched, _) => {}
     (:unpatched, none) => {}
-    (:cut | :unpatched | :standing(:off), _) =>
+    (:cut | :unpatched | :standing(:off), _) => {
       _ = @presses.remove(found else panic("it wasn't pressing"))
+      if notice.event is not :cut { @are_places_owed = true }
+    }
     (:standing(standing), some(index)) => {
       // No talker is ever sent back to the queue.
       expect @presses[index].standing != :talking or standing == :talking
@@ -102,7 +110,8 @@ fn is_in_press_order() -> Bool { limits.all(((channel, limit)) => goes_by(channe
 fn goes_by(channel: Str, limit: Int) -> Bool {
   for index, standing in standings(channel) {
     expected: Standing = if index < limit { :talking } else { :waiting(index + 1 - limit) }
-    if standing != expected { return false }
+    is_owed = Roster.are_places_owed and index >= limit and standing is :waiting(_)
+    if standing != expected and not is_owed { return false }
   }
 
   true

@@ -401,7 +401,8 @@ pub fn Station.handle(edit self, request: Request, now: Moment) -> Outcome {
     result.notices.size <= 2 * @channels.size
   }
 
-  // No notice is left out. A pack is told whenever its standing changes, or it presses talk.
+  // No notice is left out. A pack is told whenever its standing changes, or it presses talk. Only a
+  // new place in a queue may be left for `tell_places`.
   claim every i in 0..@channels.size {
     tells_of_changes((old @channels)[i], @channels[i], result.notices)
   }
@@ -446,6 +447,23 @@ pub fn Station.handle(edit self, request: Request, now: Moment) -> Outcome {
       TooManyTalkers(_) => Outcome { reply: :refused(:too_many_talkers) }
     }
   }
+}
+
+// Tells the packs that have moved up a queue, since this was last called, where they now stand.
+pub fn Station.tell_places(edit self) -> List<Notice> {
+  claim @channels.size == old @channels.size and identical(@online, old @online)
+  claim every i, before in old @channels {
+    @channels[i].is_settled_from(before) and tells_of_changes(before, @channels[i], result)
+  }
+
+  claim every notice in result {
+    notice.event is :standing(:waiting(_))
+      and any channel in @channels { channel.bears_out(notice) }
+  }
+
+  var notices = List<Notice>()
+  for edit channel in @channels { notices.append(channel.tell_places()) }
+  notices
 }
 
 fn Station.carry_out(edit self, request: Request, now: Moment) -> Outcome {

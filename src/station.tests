@@ -138,18 +138,55 @@ fn request_for(step: Step) -> Request {
   }
 }
 
-test "the station agrees with a plain model" (
-  limit: SmallLimit,
-  pressed: List<(Pack, Party)>,
-  steps: List<Step>,
-) {
+// A station with no patch, where everyone has joined both channels.
+fn all_joined(limit: SmallLimit) -> (Station, List<Model>) {
   var station = Station { channels: [Channel("stage", limit), Channel("cams", 1)] }
-  models = [Model { party: :stage, limit }, Model { party: :cams, limit: 1 }]
   for pack in Pack.all {
     for party in Party.all {
       _ = station.handle(request_for(:join(pack, party)), Moment.epoch())
     }
   }
+
+  (station, [Model { party: :stage, limit }, Model { party: :cams, limit: 1 }])
+}
+
+test "however many steps come before the places are told, each pack ends up knowing its own" (
+  limit: SmallLimit,
+  batches: List<List<Step>>,
+) {
+  var (station, models) = all_joined(limit)
+  var last_told = Map<(Text, Text), Text>()
+  presses = Party.all.flat_map(party => Pack.all.map(pack => Step.talk(pack, party)))
+  for batch in [presses] + batches {
+    var notices = List<Notice>()
+    for step in batch.filter(step => models[0].can_happen(step)) {
+      if not models.any(model => model.refuses(step)) {
+        for edit model in models { model.apply(step) }
+      }
+
+      notices.append(station.handle(request_for(step), Moment.epoch()).notices)
+    }
+
+    for notice in notices + station.tell_places() {
+      if notice.event is :light(_) { continue }
+      told = protocol.format_event(notice.channel, notice.event)
+      last_told[(notice.to, notice.channel)] = told.replace("cut ", "off ")
+    }
+
+    for model in models {
+      for pack in Pack.all {
+        expect last_told.get((pack.name, model.party.name)) == model.standing(pack)
+      }
+    }
+  }
+}
+
+test "the station agrees with a plain model" (
+  limit: SmallLimit,
+  pressed: List<(Pack, Party)>,
+  steps: List<Step>,
+) {
+  (station, models) = all_joined(limit)
 
   // Random steps alone would seldom build a long queue.
   compare(station, models, pressed.map(((pack, party)) => Step.talk(pack, party)) + steps)
@@ -218,9 +255,11 @@ fn compare(take station: Station, take models: List<Model>, steps: [Step]) {
     }
 
     expect outcome.reply == expected
+    notices = outcome.notices + station.tell_places()
     for pack in Pack.all {
-      sent = outcome.notices
+      sent = notices
         .filter(notice => notice.to == pack.name)
+        .sorted_by(notice => notice.channel != "stage")
         .map(notice => protocol.format_event(notice.channel, notice.event))
       expect sent.join("")
         == news(was[0], step, models[0], pack) + news(was[1], step, models[1], pack)
