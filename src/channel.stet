@@ -204,6 +204,7 @@ pub fn Channel.leave(edit self, pack: Name) -> List<Notice> {
   claim every notice in result { @bears_out(notice) }
   claim every notice in result { notice.event is :standing(_) and (old @line).has(notice.to) }
   claim tells_of_changes(old self, self, result)
+  claim result.size <= 2
 
   notices = @release(pack)
   @members.swap_remove(pack)
@@ -241,6 +242,7 @@ pub fn Channel.unpatch(edit self, pack: Name, is_online: Bool) -> List<Notice> {
   claim result.count(notice => notice.to == pack)
     == if is_online or (old @members).has(pack) { 1 } else { 0 }
   claim tells_of_changes(old self, self, result)
+  claim result.size <= 2
 
   is_told = is_online or @members.has(pack)
   var notices = @leave(pack).filter(notice => notice.to != pack)

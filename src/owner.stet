@@ -17,7 +17,7 @@ pub fn run(initial: Station) {
   claim never uses answer except [take_call]
   claim never uses Station.handle except [answer]
   claim never uses Station.disconnect except [Station.handle, deliver]
-  claim never uses Station.tell_places except [take_calls]
+  claim never uses Station.tell_places except [post_places]
   claim never uses Station.with_patch
 
   var station = copy initial
@@ -38,13 +38,24 @@ fn take_calls(edit station: Station, calls: [Call]) -> List<Reply> {
 
   // No place is left owing.
   claim every channel in station.channels { channel.moved_from is none }
-  claim after Station.tell_places returned places { Roster.post(places) called }
 
-  claim never uses Roster except [take_call, Roster.post]
+  claim never uses Roster except [take_call, post_places]
 
   replies = calls.map(call => take_call(edit station, call))
-  _ = Roster.post(station.tell_places())  // Places take no room, so no outbox overflows.
+  post_places(edit station)
   replies
+}
+
+fn post_places(edit station: Station) {
+  // Just the places that were owed are posted, once.
+  claim Station.tell_places.calls.size == 1 and Roster.post.calls.size == 1
+  claim before Roster.post(posted) {
+    any Station.tell_places returned places { places == posted }
+  }
+
+  claim never uses Roster except [Roster.post]
+
+  _ = Roster.post(station.tell_places())  // Places don't count toward an outbox's size.
 }
 
 fn take_call(edit station: Station, call: Call) -> Reply {

@@ -589,6 +589,7 @@ fn Station.release(edit self, pack: Name) -> List<Notice> {
     }
   }
 
+  claim result.size <= 2 * @channels.size
   claim identical(@online, old @online)
 
   var notices = List<Notice>()
@@ -610,6 +611,7 @@ pub fn Station.disconnect(edit self, pack: Name) -> List<Notice> {
     }
   }
 
+  claim result.size <= 2 * @channels.size
   claim @is_rid_of(pack)
   claim every other: Name {
     if (old self).is_rid_of(other) { @is_rid_of(other) }
