@@ -1013,6 +1013,27 @@ test "a pack is at once a member of the channels that it's patched to, and can't
   })
 }
 
+test "a pack can be patched to 6,393 channels with the longest names, and no more" {
+  set_time_limit(120s)
+  count = each(6393, 6394)
+  channels = List.filled_by(count, number => number.zero_pad(32))
+  with_patch_on(
+    channels.map(channel => "{channel}:1").join(" "),
+    "sm key0000000000001 {channels.join(" ")}\n",
+    () => {
+      socket = net.connect("127.0.0.1", 8090)
+      socket.add(greeting("sm"))
+      heard = tasks.limit_waits(2s, () => read_to_end(socket))
+      expect heard
+        == if count == 6393 {
+          channels.map(channel => "patched {channel}\n").join("") + "ok\n"
+        } else {
+          "bye too_slow\n"
+        }
+    },
+  )
+}
+
 test "a pack may leave a channel of its patch, and is back when it joins or reconnects" {
   with_patch(act_one, () => {
     sign_in(["cam1"])
