@@ -1,7 +1,7 @@
 # Notes
 
 ## Open questions
-**What should `limit` do when more packs are talking than the new limit allows?** The ticket says that a lower limit is set at once and gets `ok`, but not what becomes of those talkers. Letting them finish would break rule 1, and taking their floors would break rule 8. So for now it gets `error too_many_talkers`, and nothing changes. The director can wait for releases, or `cut`, which may take several tries since the queue moves up. If `limit` should force the latest talkers off or back into the queue, rule 8 needs that exception.
+**Should rule 18 hold without a patch, for a client that signs in and is then dropped?** Such a connection has some seconds to read the rest, and keeps its slot meanwhile. With a patch, that's one slot for each pack at most. Without one, a client that keeps taking new names and sending bad lines can use them all, and keep a console out. For now it's left so, as one more thing that such a client can do.
 
 ## What must always hold
 1. No channel ever has more talkers than its limit.
@@ -42,11 +42,11 @@
 - A connection that's replaced doesn't get those 5 seconds, since the next newcomer may need its room. If its socket is full, it's dropped with no `bye`. The notices that were waiting for it go to nobody. One that had already ended loses what's left of that time when its pack's key is given again.
 - A connection that's turned away before it has signed in is closed straight after its `bye`. If it goes on sending, it's reset, and may then miss the `bye`.
 - A console has 10 minutes to send each line, and a new connection has 10 seconds to send its first. As for a pack, part of a line buys no time. A line that arrives in time counts, even if the station is held up.
-- There's room for 1,000 packs, and consoles don't count toward that. A small machine takes only as many as could all fall behind at once, about 150 for each 256 MB, and keeps an eighth of its connections for consoles and newcomers.
+- There's room for 1,000 packs, and consoles don't count toward that. A small machine takes only as many as could all fall behind at once, about 150 for each 256 MB, and keeps at least an eighth of its connections for consoles and newcomers.
 - A line may have 256 bytes, and end in LF or CR LF. A longer or blank one is a `bad_command`.
 - CONSOLE_TOKENS is required. It may also be a JSON object, as in `{"TOKEN": "NAME"}`, whose members count as pairs. With `{}`, no console can sign in.
 - A CONSOLE_TOKENS whose only fault is of another kind, such as a missing colon, a repeated token or a tab, also exits with 2, but no pair is blamed.
-- In a patch file, a line of only spaces and tabs is blank, and the last line needs no ending. A `#` only starts a comment as a line's first byte. Two packs may have the same key.
+- In a patch file, a line of only spaces and tabs is blank, and the last line needs no ending. A `#` only starts a comment as a line's first byte. A byte order mark that isn't at the very start is like any other bytes. Two packs may have the same key.
 - A patch file's bad line is blamed even if the file also has too many packs.
 - With a patch, a name that no pack could have gets `bad_key`, like any unknown one. A `pack` line with no name, or with a word after its key, is a `bad_command`.
 - A pack that has left a channel is still told when it's unpatched from it. Leaving a channel that it isn't patched to is `ok`.

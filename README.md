@@ -14,6 +14,24 @@ Nothing is saved and nothing is encrypted, so keep the station on the show's own
 
 It takes 1,000 packs if it has 2 GB of memory and 2,048 file descriptors. If it has room for fewer, it says how many as it starts.
 
+### Under load
+These were measured over loopback, with 2 GB, 2,048 file descriptors and a patch of 1,000 packs. With all of them signed in, that leaves slots for 472 more connections. One that's replaced, or turned away before it has signed in, gives its slot up at once.
+
+**A flood of connections that send no whole line can get a right key or token `bye station_full`.** Once they've filled the slots, a newcomer has to send its line before about 120 more arrive.
+
+| The flood | A right key that's sent | Refused |
+|-|-|-|
+| Bad keys, 27,000 connections a second | as it connects | in no try |
+| Silent, up to 10,000 a second | as it connects | in no try |
+| Silent, 2,000 a second | 50 ms later | in no try |
+| Silent, 3,000 a second | 50 ms later | 9 times in 10 |
+| Silent, 500 a second | 200 ms later | in no try |
+| Silent, 1,000 a second | 200 ms later | 8 times in 10 |
+
+The show's own packs count too, if over 472 open a second connection and wait before they sign in on it. With 4,096 descriptors, all 1,000 can.
+
+**When many waiting packs go at once, more channels mean a longer wait.** With 999 packs pressing on every channel and 900 of them closing together, a `talk` on a separate channel waited up to 0.1 s with 16 channels, 0.4 s with 64 and 2.3 s with 256.
+
 ### The patch
 `--patch FILE` is read once, at the start, and is never written. Each line is `NAME KEY CHANNEL...`, with spaces or tabs between the words. A key is 16 to 64 printable ASCII characters, with no space, and isn't exactly the name of one of the station's channels. Blank lines, and those that begin with `#`, are skipped. So is one UTF-8 byte order mark at the very start of the file.
 
@@ -23,6 +41,8 @@ It takes 1,000 packs if it has 2 GB of memory and 2,048 file descriptors. If it 
     spare key0000000000004
 
 A bad name or key, a repeated name or an unknown channel makes the station exit with code 2 before it listens. It gives the first bad line's number, and none of its words. It also exits with 2 if the file can't be read, or has no packs, or more than there's room for.
+
+A pack's `patched` lines count toward the 256 KB that may be waiting for it. So it can be patched to 6,393 channels with 32-letter names, and with more it gets `bye too_slow` as it signs in.
 
 ## The protocol
 Both sides send lines of words. Each command gets `ok`, `error REASON` or `bye REASON`, after any notices that it caused. This is a pack that finds the channel full, and then gets the floor:
@@ -39,6 +59,8 @@ Both sides send lines of words. Each command gets `ok`, `error REASON` or `bye R
     > release
     < off cams
     < ok
+
+The order of presses and lights is the order in which the station takes them. A station that has been held up may take them in another order than they were sent.
 
 ### A pack
 Its first line is `pack NAME`. The names of packs and channels have 1 to 32 ASCII letters, digits, `-` or `_`. **A pack has to send a whole line at least every 10 seconds,** or it's taken for dead.
@@ -127,6 +149,7 @@ Where a rule says that a pack or a channel is left alone, there's one exception.
 
 **Notices and lights**
 - Every notice is true when it's made. Apart from `patched` and `unpatched`, it's for a pack that was a member of that channel. There's at least one for each pack that presses talk, or whose floor or place changes. That there are no needless ones is only tested.
+- When a pack goes from a line, the rest are told their new places together, once the station has taken all the requests that were waiting. No place is left untold then. Apart from those, its going makes two notices at most for each channel, however long the queues are.
 - A flash adds its light once to each member's outbox, after what's already there, with the channel's next number. It leaves every other pack's outbox as it was, and nothing else makes a light.
 - An outbox gets all of its pack's notices and no others. It hands them to the pack's connection once and in order, except that only the latest place in each queue is kept, and goes last.
 - Unless its connection ends or is replaced, an outbox loses notices only if it overflows, by passing 256 KB. Then it takes no later ones.
@@ -141,7 +164,7 @@ Where a rule says that a pack or a channel is left alone, there's one exception.
 - The task that holds the channels never uses a socket.
 
 ### Where the proofs stop
-They rely on Stet's libraries to pass each request on once, in the order that they arrive, to check a token, and to write bytes to a socket. These are only tested:
+They rely on Stet's libraries to pass each request on once, in the order that they arrive, to give each reply to its caller, to check a token, and to write bytes to a socket. These are only tested:
 - the rule for tokens, and that each token that's accepted can sign in
 - reading the patch file and putting its patch and keys to use, that no key is printed, that a right key always gets in, and logging each change
 - reading the options, a connection's first line and a pack's commands, that a console's proper line is understood, and the wording of replies and of the console's lists
@@ -149,9 +172,10 @@ They rely on Stet's libraries to pass each request on once, in the order that th
 - that a connection sends each notice just once, and makes up none
 - that a connection passes on each command as it arrives, and wakes to take a notice from its outbox or to try a full socket again
 - noticing that a pack is gone, disconnecting it after a panic, closing a connection that's replaced or too slow, and every time limit
-- the limit on unread replies, and how many packs fit on a machine
+- the limit on unread replies, how many packs fit on a machine, and that a connection that's replaced or turned away frees its slot
+- how long a request waits when many packs go at once
 - the limit on how fast a pack may flash, and the list of who flashed
 
-The tests compare the station with a plain model. Simulated shows check the limit, the queue order and the order of the lights at every step, and then that each pack heard every light that it should have, in order, and no others. In another show, packs take over while the console repatches them, and in a third it changes a limit as they press and release. Other scenes hold the station up, or leave a pack far behind. Scripts run the built program with 1,000 packs on 16 channels, with all of them taking over, with every limit changing, with packs that read late or slowly, and with little memory or few files.
+The tests compare the station with a plain model. Simulated shows check the limit, the queue order and the order of the lights at every step, and then that each pack heard every light that it should have, in order, and no others. In another show, packs take over while the console repatches them, and in a third it changes a limit as they press and release. Other scenes hold the station up, leave a pack far behind, or have many packs go at once. Scripts run the built program with 1,000 packs on 16 channels, with all of them taking over or coming back into range, with 900 leaving the queues together, under floods of strangers, with every limit changing, with packs that read late or slowly, and with little memory or few files.
 
 That a pack is signed in whenever it's sent something is checked each time, and the station would stop if it weren't.

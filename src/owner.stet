@@ -1,5 +1,5 @@
 // The one task that holds the station. It takes requests in the order that they arrive, and
-// finishes each before it starts the next, so that order is the same for everyone.
+// carries each out before it starts the next, so that order is the same for everyone.
 import server/mailbox
 import ./channel { Notice }
 import ./roster { Roster, Seat }
