@@ -22,7 +22,7 @@ These were measured over loopback, with 2 GB, 2,048 file descriptors and a patch
 | The flood | A right key that's sent | Refused |
 |-|-|-|
 | Bad keys, 27,000 connections a second | as it connects | in no try |
-| Silent, up to 10,000 a second | as it connects | in no try |
+| Silent, 7,800 a second | as it connects | in no try |
 | Silent, 2,000 a second | 50 ms later | in no try |
 | Silent, 3,000 a second | 50 ms later | 9 times in 10 |
 | Silent, 500 a second | 200 ms later | in no try |
