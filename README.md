@@ -10,7 +10,7 @@ Name each channel and its talker limit, and give the console a token.
 
 CONSOLE_TOKENS may hold several NAME:TOKEN pairs, with commas between them. **A token has 16 to 248 bytes, and no space.** If any pair breaks that, the station exits with code 2 before it listens, and says which is the first, counting from 1. It shows no token and no name.
 
-Nothing is saved and nothing is encrypted, so keep the station on the show's own network. Without a patch, packs have no password, and a client that keeps taking new names can flood a channel with lights, which gets members on slow links dropped, or fill every seat, so that no other pack gets in.
+Nothing is saved and nothing is encrypted, so keep the station on the show's own network. Without a patch, packs have no password, and a client that keeps taking new names can flood a channel with lights, which gets members on slow links dropped, or fill every seat, so that no other pack gets in. It can keep a console out as well.
 
 It takes 1,000 packs if it has 2 GB of memory and 2,048 file descriptors. If it has room for fewer, it says how many as it starts.
 
@@ -79,7 +79,7 @@ With a patch, its first line is `pack NAME KEY`. It's at once a member of every 
 | Notice | What it means |
 |-|-|
 | `talking CHANNEL` | You have the floor |
-| `waiting CHANNEL PLACE` | You're in the queue, where place 1 is next. It's sent again as you move up |
+| `waiting CHANNEL PLACE` | You're in the queue, where place 1 is next. It's sent again as you move up. If you move several places before you can be told, you get only the latest |
 | `off CHANNEL` | You gave up the floor or your place |
 | `cut CHANNEL` | The director forced you off |
 | `light CHANNEL NUMBER PACK` | That pack flashed. Each channel numbers its lights from 1 |
