@@ -79,7 +79,7 @@ pub fn run(room: Size) {
 }
 
 // The exit code is 2 for a bad option, and 1 for any other failure.
-fn main() {
+pub fn main() {
   room = session.room_for_packs()
   if room < roster.max_packs { Log.line("there's only memory and files for {room} packs") }
   with Requests = mailbox.new(), Roster = roster.new(room) { run(room) }

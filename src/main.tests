@@ -1,50 +1,22 @@
 // These tests run the real main on a simulated network and clock.
 import json
 import net
-import shlex
 import sim
 import tasks
 import server/scenarios {
-  HostProcess, checkpoint, close, main_host, run_command, send_sigterm, start_command, wait,
-  write_bytes, write_file,
+  checkpoint, close, main_host, run_command, send_sigterm, wait, write_bytes, write_file,
+}
+import ./scenes/rig {
+  act_one, expect_goodbye, fill_stage, greeting, open_socket, press_in_turn, read_to_end, receive,
+  send, sign_in_and_join, sign_in_console, sign_in_with_keys, start_station, token, wait_until,
+  with_machine, with_patch, with_patch_on, with_station, with_station_on,
 }
 
 with scenarios
 
-const token = "5f0c1d7e9a4b2c68d3e1f70a9b8c4d52"
-
-fn with_station(scene: fn()) { with_stage("stage:2", scene) }
-
-fn with_stage(stage: Str, scene: fn()) {
-  scenarios.run(
-    main,
-    settings: ["CONSOLE_TOKENS=dee:{token}", "--listen", "127.0.0.1:8090", stage, "cams:1"],
-    scene,
-  )
-}
-
-// Sends text on the named connection, which stays open, and returns what arrives.
-fn send(connection: Str, text: Str) -> Text {
-  write_bytes(connection, text, 200ms).bytes().utf8_lossy()
-}
-
-fn receive(connection: Str) -> Text { send(connection, "") }
-
-fn expect_goodbye(connection: Str, text: [u8], reason: Str) {
-  reply = write_bytes(connection, text, 1s)
-  expect reply.bytes().utf8_lossy() == "bye {reason}\n"
-  expect reply.is_closed()
-}
-
-// Signs a pack in, on a connection of the same name.
-fn connect(pack: Str, channels: [Str]) {
-  expect send(pack, "pack {pack}\n") == "ok\n"
-  for channel in channels { expect send(pack, "join {channel}\n") == "ok\n" }
-}
-
 test "a pack joins and leaves the channels that exist" {
   with_station(() => {
-    connect("ann", ["stage", "stage", "cams"])
+    sign_in_and_join("ann", ["stage", "stage", "cams"])
     expect send("ann", "leave cams\r\nleave cams\nping\n") == "ok\nok\nok\n"
     expect send("ann", "join bar\nleave bar\n") == "error unknown_channel\n".repeat(2)
   })
@@ -52,7 +24,7 @@ test "a pack joins and leaves the channels that exist" {
 
 test "a name belongs to one connection at a time" {
   with_station(() => {
-    connect("ann", [])
+    sign_in_and_join("ann", [])
     expect_goodbye("second", "pack ann\n", "name_taken")
     expect_goodbye("third", "pack ann\n", "name_taken")
     close("ann")
@@ -71,14 +43,14 @@ test "of several that ask for a name at once, just one gets it" {
       == ["bye name_taken\n", "bye name_taken\n", "ok\nok\ntalking cams\nok\n"]
 
     // Those that were turned away didn't take it off the floor as they went.
-    connect("bo", ["cams"])
+    sign_in_and_join("bo", ["cams"])
     expect send("bo", "talk cams\n") == "waiting cams 1\nok\n"
   })
 }
 
 test "a line may have 256 bytes" {
   with_station(() => {
-    connect("ann", [])
+    sign_in_and_join("ann", [])
     ending = each("\n", "\r\n")
     expect send("ann", "ping".pad_end(256) + ending) == "ok\n"
     expect_goodbye("ann", "ping".pad_end(257) + ending, "bad_command")
@@ -89,16 +61,16 @@ test "a line that isn't a command ends the connection" {
   with_station(() => {
     expect_goodbye("a", "join stage\n", "bad_command")
     expect_goodbye("b", "pack an/n\n", "bad_command")
-    connect("ann", [])
+    sign_in_and_join("ann", [])
     line = each("dance", "", "join", "join stage cams", "pack bo", "join {"a".repeat(300)}")
     expect_goodbye("ann", "{line}\nping\n", "bad_command")
-    connect("bo", [])
+    sign_in_and_join("bo", [])
     expect_goodbye("bo", [0xff, '\n'], "bad_command")
   })
 }
 
 test "the station doesn't start with bad channels" {
-  scenarios.run(main, autostart: false, () => {
+  with_machine(() => {
     channels = each("", "stage", "stage:0", "stage:-1", "stage:two", ":2", "stage:1 stage:2")
     result = run_command("--listen 127.0.0.1:8090 {channels}")
     expect result.exit_code == 2
@@ -108,22 +80,13 @@ test "the station doesn't start with bad channels" {
 
 test "a shutdown tells the packs, and doesn't wait for them" {
   with_station(() => {
-    connect("ann", ["stage"])
+    sign_in_and_join("ann", ["stage"])
     since = checkpoint()
     send_sigterm()
     expect since.exit_codes() == [0]
     expect checkpoint().at - since.at < 1000
     expect receive("ann") == "bye shutting_down\n"
   })
-}
-
-// Ann and Bo have the stage's two floors, and Cy and then Di are waiting.
-fn fill_stage() {
-  for pack in ["ann", "bo", "cy", "di"] { connect(pack, ["stage", "cams"]) }
-  expect send("ann", "talk stage\n") == "talking stage\nok\n"
-  expect send("bo", "talk stage\n") == "talking stage\nok\n"
-  expect send("cy", "talk stage\n") == "waiting stage 1\nok\n"
-  expect send("di", "talk stage\n") == "waiting stage 2\nok\n"
 }
 
 test "late talkers get the floor in the order that they pressed talk" {
@@ -183,7 +146,7 @@ test "a pack that comes back starts with no channels" {
 test "packs that press at once each get a different place" {
   with_station(() => {
     packs = ["ann", "bo", "cy", "di"]
-    for pack in packs { connect(pack, ["stage"]) }
+    for pack in packs { sign_in_and_join(pack, ["stage"]) }
     replies = simulate(only: [], () => tasks.map(packs, pack => send(pack, "talk stage\n")))
     expect replies.sorted() == [
       "talking stage\nok\n",
@@ -196,9 +159,9 @@ test "packs that press at once each get a different place" {
 
 test "a call light reaches the channel's members, and nobody else" {
   with_station(() => {
-    connect("ann", ["stage", "cams"])
-    connect("bo", ["stage"])
-    connect("cy", ["cams"])
+    sign_in_and_join("ann", ["stage", "cams"])
+    sign_in_and_join("bo", ["stage"])
+    sign_in_and_join("cy", ["cams"])
     expect send("ann", "flash stage\n") == "light stage 1 ann\nok\n"
     expect ["bo", "cy"].map(receive) == ["light stage 1 ann\n", ""]
 
@@ -213,7 +176,7 @@ test "a call light reaches the channel's members, and nobody else" {
 test "lights that are flashed at once reach every member in the same order" {
   with_station(() => {
     packs = ["ann", "bo", "cy"]
-    for pack in packs { connect(pack, ["stage"]) }
+    for pack in packs { sign_in_and_join(pack, ["stage"]) }
     replies =
       simulate(only: [], () => tasks.map(packs, pack => send(pack, "flash stage\n".repeat(2))))
 
@@ -231,11 +194,9 @@ test "lights that are flashed at once reach every member in the same order" {
   })
 }
 
-fn connect_console() { expect send("console", "console {token}\n") == "ok\n" }
-
 test "the console lists who is talking, who is waiting and who flashed" {
   with_station(() => {
-    connect_console()
+    sign_in_console()
     expect send("console", "ping\nlist\n") == "ok\nchannel stage 2\nchannel cams 1\nok\n"
 
     fill_stage()
@@ -263,7 +224,7 @@ test "the console forces a channel's talkers off, and the queue moves up" {
   with_station(() => {
     fill_stage()
     expect send("ann", "talk cams\n") == "talking cams\nok\n"
-    connect_console()
+    sign_in_console()
     since = checkpoint()
     expect send("console", "cut stage\ncut bar\n") == "ok\nerror unknown_channel\n"
     expect ["ann", "bo"].map(receive) == ["cut stage\n", "cut stage\n"]
@@ -276,13 +237,13 @@ test "the console forces a channel's talkers off, and the queue moves up" {
 }
 
 test "the console does only what its line asked" {
-  with_stage("stage:1", () => {
+  with_station_on("stage:1 cams:1", () => {
     packs = ["ann", "bo", "cy"]
-    for pack in packs { connect(pack, ["stage", "cams"]) }
+    for pack in packs { sign_in_and_join(pack, ["stage", "cams"]) }
     expect send("ann", "talk stage\n") == "talking stage\nok\n"
     expect send("bo", "talk stage\n") == "waiting stage 1\nok\n"
     expect send("cy", "talk cams\n") == "talking cams\nok\n"
-    connect_console()
+    sign_in_console()
 
     stage = "channel stage 1\ntalking stage ann\nwaiting stage 1 bo\n"
     listed = "{stage}channel cams 1\ntalking cams cy\nok\n"
@@ -303,7 +264,7 @@ test "only a console with the token may list or cut, and it can't talk" {
     expect_goodbye("stranger", "{order}\n", "bad_command")
     expect_goodbye("guesser", "console {token}0\n{order}\n", "bad_token")
     expect_goodbye("di", "{order}\n", "bad_command")
-    connect_console()
+    sign_in_console()
     expect_goodbye("console", "talk stage\n", "bad_command")
     expect ["ann", "bo", "cy"].map(receive) == ["", "", ""]
     expect since.places_reached(token) == []
@@ -311,20 +272,16 @@ test "only a console with the token may list or cut, and it can't talk" {
 }
 
 test "the station doesn't start without a console token" {
-  scenarios.run(main, autostart: false, () => {
+  with_machine(() => {
     result = run_command("--listen 127.0.0.1:8090 stage:2")
     expect result.exit_code == 2 and result.stderr.contains("CONSOLE_TOKENS")
   })
 }
 
-fn start_with_tokens(value: Str) -> HostProcess {
-  start_command("CONSOLE_TOKENS={shlex.quote(value)} --listen 127.0.0.1:8090 stage:1 cams:1")
-}
-
 // All that's printed is compared, so no token or name can be in it.
 fn expect_blamed(value: Str, pair: Int) {
-  scenarios.run(main, autostart: false, () => {
-    station = start_with_tokens(value)
+  with_machine(() => {
+    station = start_station("stage:1 cams:1", tokens: value)
     expect station.wait_for_exit(1s) == 2
     expect station.stdout() == ""
     expect station.stderr()
@@ -333,8 +290,8 @@ fn expect_blamed(value: Str, pair: Int) {
 }
 
 fn expect_accepted(value: Str, tokens: [Text]) {
-  scenarios.run(main, autostart: false, () => {
-    station = start_with_tokens(value)
+  with_machine(() => {
+    station = start_station("stage:1 cams:1", tokens: value)
     expect station.wait_for_exit(1s) is none
     for given in tokens { expect_signs_in(given) }
   })
@@ -384,8 +341,8 @@ test "tokens that are wrong in some other way are refused, and no pair is blamed
     `{"1234": "dee"`,
   )
 
-  scenarios.run(main, autostart: false, () => {
-    station = start_with_tokens(value)
+  with_machine(() => {
+    station = start_station("stage:1 cams:1", tokens: value)
     expect station.wait_for_exit(1s) == 2
     expect station.stderr().starts_with("error: CONSOLE_TOKENS: it has to be name:token pairs")
   })
@@ -415,8 +372,8 @@ test "no token of under 16 bytes is accepted, wherever it is" {
 
 test "whatever character a token has, it signs in or the station doesn't start" {
   given = "{"k".repeat(each(0, 16))}{Char(u8(each(1..=160)))}{"k".repeat(16)}"
-  scenarios.run(main, autostart: false, () => {
-    station = start_with_tokens(each(Form.all).write([given]))
+  with_machine(() => {
+    station = start_station("stage:1 cams:1", tokens: each(Form.all).write([given]))
     match station.wait_for_exit(1s) {
       some(code) => expect code == 2
       none => expect_signs_in(given)
@@ -463,8 +420,8 @@ test "every token signs in, or else the first pair that breaks the rule is blame
 
 test "a silent pack loses the floor after ten seconds, whatever it's being sent" {
   with_station(() => {
-    connect("ann", ["cams"])
-    connect("bo", ["cams"])
+    sign_in_and_join("ann", ["cams"])
+    sign_in_and_join("bo", ["cams"])
     expect send("ann", "talk cams\n") == "talking cams\nok\n"
     silent_since = checkpoint().at
     _ = write_bytes("ann", each("", "rel"), 0s)  // It may die partway through a line.
@@ -477,14 +434,14 @@ test "a silent pack loses the floor after ten seconds, whatever it's being sent"
 
     expect checkpoint().at - silent_since >= 9_800
     expect receive("ann").ends_with("bye silent\n")
-    connect("ann", [])
+    sign_in_and_join("ann", [])
   })
 }
 
 test "a pack that never ends its line loses the floor ten seconds after its last one" {
   with_station(() => {
-    connect("ann", ["cams"])
-    connect("bo", ["cams"])
+    sign_in_and_join("ann", ["cams"])
+    sign_in_and_join("bo", ["cams"])
     expect send("ann", "talk cams\n") == "talking cams\nok\n"
     last_line_at = checkpoint().at
     expect send("bo", "talk cams\n") == "waiting cams 1\nok\n"
@@ -500,7 +457,7 @@ test "a pack that never ends its line loses the floor ten seconds after its last
 
     expect checkpoint().at - last_line_at >= 9_800
     expect heard.ends_with("bye silent\n") or receive("ann").ends_with("bye silent\n")
-    connect("ann", [])
+    sign_in_and_join("ann", [])
   })
 }
 
@@ -520,7 +477,7 @@ test "a new connection or a console that never ends its line is dropped on time"
 
 test "a line may arrive in pieces, if it ends in time" {
   with_station(() => {
-    connect("ann", ["cams"])
+    sign_in_and_join("ann", ["cams"])
     for _ in 0..3 {
       for piece in ["ta", "lk ", "cams"] { expect write_bytes("ann", piece, 3s).bytes().is_empty() }
       expect send("ann", "\n") == "talking cams\nok\n"
@@ -530,8 +487,8 @@ test "a line may arrive in pieces, if it ends in time" {
 
 test "a pack that pings keeps the floor, and a console may be quiet for longer" {
   with_station(() => {
-    connect_console()
-    connect("ann", ["cams"])
+    sign_in_console()
+    sign_in_and_join("ann", ["cams"])
     expect send("ann", "talk cams\n") == "talking cams\nok\n"
     for _ in 0..7 {
       wait(9s)
@@ -544,7 +501,7 @@ test "a pack that pings keeps the floor, and a console may be quiet for longer" 
 
 test "a talker that pings in time keeps the floor, though the station is held up" {
   with_station(() => {
-    connect("ann", ["cams"])
+    sign_in_and_join("ann", ["cams"])
     expect send("ann", "talk cams\n") == "talking cams\nok\n"
     wait(8s)
     main_host().pause(3s)
@@ -594,12 +551,10 @@ test "a line that's sent in time is answered, whenever the station is held up" (
   })
 }
 
-fn wait_until(at: Int) { _ = tasks.sleep(Duration.from_ms(at - checkpoint().at)) }
-
 test "a pack that flashes too fast is refused, but can still release" {
   with_station(() => {
-    connect("ann", ["stage"])
-    connect("bo", ["stage"])
+    sign_in_and_join("ann", ["stage"])
+    sign_in_and_join("bo", ["stage"])
     lines = send("ann", "talk stage\n" + "flash stage\n".repeat(101) + "release\n").lines()
     expect lines.last_items(3) == ["error too_fast", "off stage", "ok"]
     expect receive("bo").lines().size == 100
@@ -609,7 +564,7 @@ test "a pack that flashes too fast is refused, but can still release" {
 
 test "a pack that reconnects doesn't get a new burst of flashes" {
   with_station(() => {
-    connect("bo", ["stage"])
+    sign_in_and_join("bo", ["stage"])
     for _ in 0..2 {
       _ = send("ann", "pack ann\njoin stage\n" + "flash stage\n".repeat(100))
       close("ann")
@@ -627,8 +582,8 @@ test "whatever a pack does, others see at most 100 of its lights and 20 more a s
   rounds: [(Antic, Party); 4],
 ) {
   with_station(() => {
-    connect("bo", ["stage", "cams"])
-    connect("ann", ["stage", "cams"])
+    sign_in_and_join("bo", ["stage", "cams"])
+    sign_in_and_join("ann", ["stage", "cams"])
     started_at = checkpoint().at
     var pressed = 0, seen = 0
     for (antic, party) in rounds {
@@ -668,8 +623,8 @@ fn flash_thousand(channel: Str) {
 
 test "a pack that stops reading loses the floor, and the others miss nothing" {
   with_station(() => {
-    connect("ann", ["cams"])
-    connect("bo", ["cams"])
+    sign_in_and_join("ann", ["cams"])
+    sign_in_and_join("bo", ["cams"])
     expect send("ann", "talk cams\n") == "talking cams\nok\n"
     expect send("bo", "talk cams\n") == "waiting cams 1\nok\n"
 
@@ -699,9 +654,9 @@ fn expect_lights_in_order(lines: [Str], count: Size) {
 
 test "a pack that takes nothing for five seconds is dropped" {
   with_station(() => {
-    connect("ann", ["stage", "cams"])
-    connect("bo", ["stage"])
-    connect("cy", ["stage"])
+    sign_in_and_join("ann", ["stage", "cams"])
+    sign_in_and_join("bo", ["stage"])
+    sign_in_and_join("cy", ["stage"])
     for pack in ["ann", "bo", "cy"] { _ = send(pack, "talk stage\n") }
     for _ in 0..2 { flash_thousand("cams") }  // That fills its socket, but not its outbox.
     wait(4s)
@@ -712,9 +667,9 @@ test "a pack that takes nothing for five seconds is dropped" {
 }
 
 // Ann has a floor on the stage, and hasn't read this many thousand lights. Two are enough to fill
-// her socket, which is a plain one because a scene's own connections read whenever they write.
-fn connect_laggard(thousands: Int) -> net.Conn {
-  socket = net.connect("127.0.0.1", 8090)
+// her socket.
+fn sign_in_laggard(thousands: Int) -> net.Conn {
+  socket = open_socket()
   socket.add("pack ann\njoin cams\njoin stage\ntalk stage\n")
   wait(10ms)
   for _ in 0..thousands { flash_thousand("cams") }
@@ -723,8 +678,8 @@ fn connect_laggard(thousands: Int) -> net.Conn {
 
 test "a talker that's behind with its lights gives up the floor as soon as it releases" {
   with_station(() => {
-    ann = connect_laggard(2)
-    for pack in ["bo", "cy"] { connect(pack, ["stage"]) }
+    ann = sign_in_laggard(2)
+    for pack in ["bo", "cy"] { sign_in_and_join(pack, ["stage"]) }
     expect send("bo", "talk stage\n") == "talking stage\nok\n"
     expect send("cy", "talk stage\n") == "waiting stage 1\nok\n"
     ann.add("release\n")
@@ -733,8 +688,8 @@ test "a talker that's behind with its lights gives up the floor as soon as it re
 }
 
 test "a pack that's behind gets every light once it reads, though it sends nothing" {
-  with_stage("stage:1", () => {
-    ann = net.connect("127.0.0.1", 8090)
+  with_station_on("stage:1 cams:1", () => {
+    ann = open_socket()
     ann.add("pack ann\njoin cams\n")
     wait(10ms)
     thousands = each(2, 5)  // Her socket holds 64 KB, and five thousand lights are under 256 KB.
@@ -750,7 +705,7 @@ test "a pack that's behind gets every light once it reads, though it sends nothi
 
 test "a pack that's behind may send a line in pieces, even while the station is held up" {
   with_station(() => {
-    ann = connect_laggard(2)
+    ann = sign_in_laggard(2)
     for piece in ["rel", "ease", "\ndan", "ce\n"] {
       main_host().pause(each(0s, 200ms))
       ann.add(piece)
@@ -761,16 +716,10 @@ test "a pack that's behind may send a line in pieces, even while the station is 
   })
 }
 
-fn read_to_end(socket: net.Conn) -> Text {
-  var heard = List<u8>()
-  while Net.read(socket, edit heard, 64 << 10) is :ok(_) {}
-  heard.utf8_lossy()
-}
-
 test "a pack that keeps asking and never reads is dropped once 256 KB of replies are waiting" {
   with_station(() => {
-    connect_console()
-    ann = connect_laggard(0)
+    sign_in_console()
+    ann = sign_in_laggard(0)
 
     // Each reply has 22 bytes, and the socket holds 64 KB.
     ann.add("join bar\n".repeat(14_800))
@@ -832,8 +781,8 @@ test "however far behind a pack is, it's obeyed at once, and then hears everythi
 ) {
   sim.set_max_delay(0s)  // So that it's all over before the pack is dropped for not reading.
   with_station(() => {
-    connect_console()
-    ann = connect_laggard(backlog)
+    sign_in_console()
+    ann = sign_in_laggard(backlog)
     var solo = Solo {}, owed = "", heard = List<u8>()
     for move in moves {
       (line, answer) = solo.make(move)
@@ -863,38 +812,11 @@ test "however far behind a pack is, it's obeyed at once, and then hears everythi
   })
 }
 
-const act_one = """
-  # Act one
-  sm    key0000000000001 cams stage
-  cam1  key0000000000002 cams
-  cam2  key0000000000003 cams cams
-
-  spare key0000000000004
-
-  """
-
-fn start_with_patch(channels: Str) -> HostProcess {
-  start_command("CONSOLE_TOKENS=dee:{token} --listen 127.0.0.1:8090 --patch patch.txt {channels}")
-}
-
-fn with_patch(contents: Str, scene: fn()) { with_patch_on("stage:1 cams:1", contents, scene) }
-
-fn with_patch_on(channels: Str, contents: Str, scene: fn()) {
-  scenarios.run(main, autostart: false, () => {
-    write_file("patch.txt", contents)
-    station = start_with_patch(channels)
-    expect station.wait_for_exit(100ms) is none
-    scene()
-    expect not (station.stdout() + station.stderr()).contains("key0")
-    expect scenarios.read_file("patch.txt") == contents
-  })
-}
-
 // All that's printed is compared, so no key can be in it.
 fn expect_patch_refused(contents: Str?, message: Str, channels: Str = "stage:1 cams:1") {
-  scenarios.run(main, autostart: false, () => {
+  with_machine(() => {
     if contents is some(text) { write_file("patch.txt", text) }
-    station = start_with_patch(channels)
+    station = start_station("--patch patch.txt {channels}")
     expect station.wait_for_exit(1s) == 2
     expect station.stdout() == ""
     expect station.stderr() == "error: --patch: {message}\n"
@@ -984,20 +906,10 @@ test "with a patch, only a pack's own key signs it in" {
 
 test "without a patch, a pack gives no key" {
   with_station(() => {
-    connect("ann", ["stage", "cams"])
+    sign_in_and_join("ann", ["stage", "cams"])
     expect_goodbye("second", "pack ann\n", "name_taken")
     expect_goodbye("bo", "pack bo key0000000000001\n", "bad_command")
   })
-}
-
-fn greeting(pack: Str) -> Text {
-  index = ["sm", "cam1", "cam2", "spare"].find(pack) else panic("it isn't in act one")
-  "pack {pack} key000000000000{index + 1}\n"
-}
-
-// Signs packs of act one in, each on a connection of its own name.
-fn sign_in(packs: [Str]) {
-  for pack in packs { expect send(pack, greeting(pack)).ends_with("ok\n") }
 }
 
 test "a pack is at once a member of the channels that it's patched to, and can't join others" {
@@ -1021,7 +933,7 @@ test "a pack can be patched to 6,393 channels with the longest names, and no mor
     channels.map(channel => "{channel}:1").join(" "),
     "sm key0000000000001 {channels.join(" ")}\n",
     () => {
-      socket = net.connect("127.0.0.1", 8090)
+      socket = open_socket()
       socket.add(greeting("sm"))
       heard = tasks.limit_waits(2s, () => read_to_end(socket))
       expect heard
@@ -1036,7 +948,7 @@ test "a pack can be patched to 6,393 channels with the longest names, and no mor
 
 test "a pack may leave a channel of its patch, and is back when it joins or reconnects" {
   with_patch(act_one, () => {
-    sign_in(["cam1"])
+    sign_in_with_keys(["cam1"])
     expect send("cam1", "leave cams\ntalk cams\n") == "ok\nerror not_member\n"
     if each(true, false) {
       expect send("cam1", "join cams\n") == "ok\n"
@@ -1052,14 +964,14 @@ test "a pack may leave a channel of its patch, and is back when it joins or reco
 
 test "bad keys disturb nobody, and lock nobody out" {
   with_patch(act_one, () => {
-    sign_in(["sm"])
+    sign_in_with_keys(["sm"])
     expect send("sm", "talk stage\n") == "talking stage\nok\n"
     guesses = ["pack sm\n", "pack sm key0000000000002\n", "pack guest key0000000000001\n"]
     for guess in guesses { expect_goodbye(guess, guess, "bad_key") }
     _ = tasks.map_index(200, index => expect_goodbye("{index}", guesses[index % 3], "bad_key"))
 
     expect send("cam1", greeting("cam1")) == "patched cams\nok\n"
-    connect_console()
+    sign_in_console()
     expect receive("sm") == ""
     expect send("console", "list\n") == "channel stage 1\ntalking stage sm\nchannel cams 1\nok\n"
   })
@@ -1078,7 +990,7 @@ table Stranger | text: Str                    | with_patch: Str | without_patch:
 
 // After its `bye`, the station reads no more from it, so it can't keep its slot by sending.
 fn expect_shut_out(text: Str, reason: Str) {
-  socket = net.connect("127.0.0.1", 8090)
+  socket = open_socket()
   socket.add(text)
   expect read_to_end(socket) == "bye {reason}\n"
   _ = Net.write(socket, "x")
@@ -1098,18 +1010,14 @@ test "a stranger whose line is too long can't stay" {
 test "without a patch, a stranger that's turned away can't stay either" {
   stranger = each(Stranger.all)
   with_station(() => {
-    connect("sm", [])
+    sign_in_and_join("sm", [])
     expect_shut_out(stranger.text, stranger.without_patch)
   })
 }
 
-fn press_in_turn(channel: Str, packs: [Str]) {
-  for pack in packs { expect send(pack, "talk {channel}\n").ends_with("ok\n") }
-}
-
 test "a pack's new connection takes over, and the old one loses its floor and is closed" {
   with_patch(act_one, () => {
-    sign_in(["cam1", "cam2", "sm"])
+    sign_in_with_keys(["cam1", "cam2", "sm"])
     press_in_turn("cams", ["cam1", "cam2", "sm"])
     expect send("second", greeting("cam1")) == "patched cams\nok\n"
     expect_goodbye("cam1", "", "replaced")
@@ -1122,16 +1030,16 @@ test "a pack's new connection takes over, and the old one loses its floor and is
       for pack in ["second", "cam2", "sm"] { expect send(pack, "ping\n") == "ok\n" }
     }
 
-    connect_console()
+    sign_in_console()
     expect send("console", "list\n").ends_with("waiting cams 2 cam1\nok\n")
   })
 }
 
 test "a pack takes over from a connection that reads nothing, and is sent no light from before" {
   with_patch(act_one, () => {
-    connect_console()
-    sign_in(["sm"])
-    stuck = net.connect("127.0.0.1", 8090)
+    sign_in_console()
+    sign_in_with_keys(["sm"])
+    stuck = open_socket()
 
     // Its socket holds 64 KB.
     stuck.add(greeting("cam1") + "talk cams\n" + "ping\n".repeat(23_000))
@@ -1146,7 +1054,7 @@ test "a pack takes over from a connection that reads nothing, and is sent no lig
 
 test "a pack whose connection has ended has time to read the rest, unless it signs in again" {
   with_patch(act_one, () => {
-    stuck = net.connect("127.0.0.1", 8090)
+    stuck = open_socket()
     stuck.add(greeting("cam1") + "ping\n".repeat(23_000) + "dance\n")
     wait(1s)
     expect_goodbye("stranger", "pack cam1 key0000000000001\n", "bad_key")
@@ -1171,7 +1079,7 @@ test "a connection that's replaced just as it falls silent is told that it was r
   sim.set_max_delay(0s)
   with_patch(act_one, () => {
     due = checkpoint().at + 10_000
-    sign_in(["cam1"])
+    sign_in_with_keys(["cam1"])
     wait_until(due - 300)
     _ = send("sm", greeting("sm"))
     wait_until(due - 90)
@@ -1186,7 +1094,7 @@ test "a connection that's replaced is closed at once, however long it has been s
   sim.set_max_delay(0s)
   with_patch(act_one, () => {
     due = checkpoint().at + 10_000
-    old_socket = net.connect("127.0.0.1", 8090)
+    old_socket = open_socket()
     old_socket.add(greeting("cam1"))
     wait_until(due + each(-5000, -50, 20))  // The last is while the station takes its last look.
     _ = write_bytes("second", greeting("cam1"), 0s)
@@ -1197,7 +1105,7 @@ test "a connection that's replaced is closed at once, however long it has been s
 
 test "nothing that an old connection sends as it's replaced reaches the new one's channels" {
   with_patch(act_one, () => {
-    sign_in(["cam1"])
+    sign_in_with_keys(["cam1"])
     last_words = each("release\n", "leave cams\n", "dance\n", "a".repeat(300))
     (_, heard) = simulate(only: [], () => {
       tasks.all(
@@ -1231,7 +1139,7 @@ test "of several that give a pack's key at once, just one is left" {
 
 test "a takeover doesn't give a pack a new burst of flashes" {
   with_patch(act_one, () => {
-    sign_in(["cam2"])
+    sign_in_with_keys(["cam2"])
     for connection in ["first", "second"] {
       _ = send(connection, greeting("cam1") + "flash cams\n".repeat(100))
     }
@@ -1247,7 +1155,7 @@ test "however many go at once, and however they go, the rest are told their true
 ) {
   packs = List.filled_by(goings.size, number => "p{number}")
   with_patch_on("a:2", packs.map(pack => "{pack} key0000000000001 a\n").join(""), () => {
-    connect_console()
+    sign_in_console()
     var heard = packs.map(pack => send(pack, "pack {pack} key0000000000001\ntalk a\n"))
 
     // It's held up, so that it finds them all waiting.
@@ -1281,10 +1189,10 @@ test "however many go at once, and however they go, the rest are told their true
 
 test "an unpatch takes a pack off just that channel, until it's patched again" {
   with_patch(act_one, () => {
-    sign_in(["sm", "cam1", "cam2"])
+    sign_in_with_keys(["sm", "cam1", "cam2"])
     press_in_turn("stage", ["sm"])
     press_in_turn("cams", ["sm", "cam1", "cam2"])
-    connect_console()
+    sign_in_console()
     expect send("console", "unpatch sm cams\n") == "ok\n"
     expect ["sm", "cam1", "cam2"].map(receive)
       == ["unpatched cams\n", "talking cams\n", "waiting cams 1\n"]
@@ -1304,8 +1212,8 @@ test "an unpatch takes a pack off just that channel, until it's patched again" {
 
 test "a pack that has left a channel is told when it's unpatched, and is back when it's patched" {
   with_patch(act_one, () => {
-    sign_in(["cam1"])
-    connect_console()
+    sign_in_with_keys(["cam1"])
+    sign_in_console()
     expect send("cam1", "leave cams\n") == "ok\n"
     expect send("console", "unpatch cam1 cams\npatch cam1 cams\n") == "ok\nok\n"
     expect send("cam1", "talk cams\n") == "unpatched cams\npatched cams\ntalking cams\nok\n"
@@ -1314,7 +1222,7 @@ test "a pack that has left a channel is told when it's unpatched, and is back wh
 
 test "each change to the patch is logged with the console's name, and nothing else is" {
   with_patch(act_one, () => {
-    connect_console()
+    sign_in_console()
     since = checkpoint()
     _ = send("console", "patch spare stage\nunpatch cam2 cams\n".repeat(2))
     expect send("console", "patch key0000000000001 cams\npatch sm key0000000000001\n")
@@ -1325,7 +1233,7 @@ test "each change to the patch is logged with the console's name, and nothing el
 
 test "only a console may list or change the patch" {
   with_patch(act_one, () => {
-    sign_in(["sm", "cam1"])
+    sign_in_with_keys(["sm", "cam1"])
     order = each("packs", "patch cam1 stage", "unpatch cam1 cams")
     expect_goodbye("sm", "{order}\n", "bad_command")
     expect_goodbye("stranger", "{order}\n", "bad_command")
@@ -1335,8 +1243,8 @@ test "only a console may list or change the patch" {
 
 test "without a patch, the console can't list or change it" {
   with_station(() => {
-    connect("ann", ["cams"])
-    connect_console()
+    sign_in_and_join("ann", ["cams"])
+    sign_in_console()
     expect send("console", "packs\npatch ann cams\nunpatch ann cams\npatch a/ nowhere\n")
       == "error no_patch\n".repeat(4)
     expect send("ann", "talk cams\n") == "talking cams\nok\n"
@@ -1345,9 +1253,9 @@ test "without a patch, the console can't list or change it" {
 
 test "the console lists the patch, with who is online and who is in each channel" {
   with_patch(act_one, () => {
-    sign_in(["sm", "cam1"])
+    sign_in_with_keys(["sm", "cam1"])
     expect send("sm", "leave cams\n") == "ok\n"
-    connect_console()
+    sign_in_console()
     expect send(
       "console",
       "patch spare stage\nunpatch cam2 cams\npatch sm cams\nunpatch cam1 stage\n",
@@ -1375,10 +1283,10 @@ test "the console lists the patch, with who is online and who is in each channel
 
 test "a pack is online through a takeover, and offline once it has closed or fallen silent" {
   with_patch(act_one, () => {
-    sign_in(["spare"])
+    sign_in_with_keys(["spare"])
     expect send("second", greeting("spare")) == "ok\n"
     close("spare")
-    connect_console()
+    sign_in_console()
     expect send("console", "packs\n").ends_with("pack spare online\nok\n")
 
     if each(true, false) { close("second") } else { wait(10s) }
@@ -1393,8 +1301,8 @@ const crew: List<Text> = ["ann", "bo", "cy", "di", "ed"]
 // The console is signed in, and the crew have joined both channels.
 fn with_crew(scene: fn()) {
   with_station(() => {
-    for pack in crew { connect(pack, ["stage", "cams"]) }
-    connect_console()
+    for pack in crew { sign_in_and_join(pack, ["stage", "cams"]) }
+    sign_in_console()
     scene()
   })
 }
@@ -1483,8 +1391,8 @@ test "the same limit, a bad one or an unknown channel changes nothing" {
 }
 
 test "a limit is read as on the command line, and logged as a plain number" {
-  with_stage("stage:+02", () => {
-    connect_console()
+  with_station_on("stage:+02 cams:1", () => {
+    sign_in_console()
     since = checkpoint()
     expect send("console", "limit cams +03\nlist\n") == "ok\nchannel stage 2\nchannel cams 3\nok\n"
     expect since.log_lines() == [`"dee" set the limit of cams to 3`]
@@ -1497,7 +1405,7 @@ test "only a console may set a limit, and only with a channel and a number" {
     expect_goodbye("console", each("limit cams\n", "limit cams 2 3\n"), "bad_command")
     expect_goodbye("ed", "limit cams 2\n", "bad_command")
     expect_goodbye("stranger", "limit cams 2\n", "bad_command")
-    connect_console()
+    sign_in_console()
     expect send("console", "list\n") == "channel stage 2\nchannel cams 1\nok\n"
   })
 }
@@ -1505,12 +1413,12 @@ test "only a console may set a limit, and only with a channel and a number" {
 test "with a patch, a limit outlasts its console, but not the station" {
   cameras = ["cam1", "cam2", "cam3"]
   key = "key0000000000001"
-  command = "CONSOLE_TOKENS=dee:{token} --listen 127.0.0.1:8090 --patch patch.txt stage:2 cams:1"
-  scenarios.run(main, autostart: false, () => {
+  arguments = "--patch patch.txt stage:2 cams:1"
+  with_machine(() => {
     write_file("patch.txt", cameras.map(pack => "{pack} {key} cams\n").join(""))
-    station = start_command(command)
+    station = start_station(arguments)
     wait(100ms)
-    connect_console()
+    sign_in_console()
     expect send("console", "limit cams 2\n") == "ok\n"
     close("console")
 
@@ -1520,7 +1428,7 @@ test "with a patch, a limit outlasts its console, but not the station" {
 
     expect cameras.map(pack => send(pack, "talk cams\n"))
       == ["talking cams\nok\n", "talking cams\nok\n", "waiting cams 1\nok\n"]
-    connect_console()
+    sign_in_console()
     expect send("console", "unpatch cam1 cams\n") == "ok\n"
     expect receive("cam3") == "talking cams\n"
     expect send("console", "list\n").contains("channel cams 2\n")
@@ -1528,9 +1436,9 @@ test "with a patch, a limit outlasts its console, but not the station" {
 
     station.signal(:term)
     expect station.wait_for_exit(5s) == 0
-    _ = start_command(command)
+    _ = start_station(arguments)
     wait(100ms)
-    connect_console()
+    sign_in_console()
     expect send("console", "list\n") == "channel stage 2\nchannel cams 1\nok\n"
   })
 }

@@ -11,8 +11,8 @@ import ./main
 import ./name { Name }
 import ./owner { Requests }
 import ./roster { Packs, Roster, Seat, SignIn }
+import ./scenes/rig { receive, send, settings, sign_in_console, token }
 
-const token = "5f0c1d7e9a4b2c68d3e1f70a9b8c4d52"
 const limits: List<(Text, Int)> = [("stage", 2), ("cams", 1)]
 const packs: List<Text> = ["ann", "bo", "cy", "di", "ed"]
 const faulty_pack = "fay"  // Its connection panics when it gets a floor.
@@ -117,8 +117,6 @@ fn goes_by(channel: Str, limit: Int) -> Bool {
   true
 }
 
-fn send(connection: Str, text: Str) { _ = write_bytes(connection, text, 200ms) }
-
 fn flashers_so_far() -> Flashers { Roster.flashers }
 
 fn arrive(pack: Str) -> Link {
@@ -146,9 +144,9 @@ fn play_pack(pack: Str, moves: [Str]) -> List<Link> {
 }
 
 fn play_director() {
-  send("console", "console {token}\n")
+  sign_in_console()
   for _ in 0..4 {
-    send("console", ["cut stage\n", "cut cams\n", "list\n"][Sim.below(3)])
+    _ = send("console", ["cut stage\n", "cut cams\n", "list\n"][Sim.below(3)])
   }
 }
 
@@ -157,15 +155,17 @@ fn run_station() -> u8 {
   0
 }
 
-fn settings() -> List<Text> {
-  channels = limits.map(((channel, limit)) => "{channel}:{limit}")
-  ["CONSOLE_TOKENS=dee:{token}", "--listen", "127.0.0.1:8090", channels[0], channels[1]]
+fn channels() -> Text {
+  limits.map(((channel, limit)) => "{channel}:{limit}").join(" ")
 }
 
-fn with_station(scene: fn()) { scenarios.run(run_station, settings: settings(), scene) }
+// Unlike the other scenes' station, this one has the witness for its roster.
+fn with_witness(scene: fn()) {
+  scenarios.run(run_station, settings: settings(channels()), scene)
+}
 
 fn run_show(cast: [Text], moves: [Str]) {
-  with_station(() => {
+  with_witness(() => {
     links = always(
       () => is_within_limits() and is_in_press_order() and Roster.are_lights_in_order,
       () => {
@@ -208,18 +208,13 @@ test "members see every light in order as packs come and go, and nobody else see
 
 test "a pack whose connection panics gives up its floor and its name" {
   sim.allow_panics(1)
-  with_station(() => {
-    for pack in ["ann", faulty_pack, "bo"] { send(pack, "pack {pack}\njoin cams\ntalk cams\n") }
-    send("ann", "release\n")
+  with_witness(() => {
+    for pack in ["ann", faulty_pack, "bo"] { _ = send(pack, "pack {pack}\njoin cams\ntalk cams\n") }
+    _ = send("ann", "release\n")
     expect write_bytes(faulty_pack, "", 200ms).is_closed()
-    expect write_bytes("bo", "", 200ms).bytes().ends_with("talking cams\n")
-    expect write_bytes("again", "pack {faulty_pack}\ntalk cams\n", 200ms).bytes()
-      == "ok\nerror not_member\n".bytes
+    expect receive("bo").ends_with("talking cams\n")
+    expect send("again", "pack {faulty_pack}\ntalk cams\n") == "ok\nerror not_member\n"
   })
-}
-
-fn exchange(connection: Str, text: Str) -> Text {
-  write_bytes(connection, text, 200ms).bytes().utf8_lossy()
 }
 
 // Signs in three times, and leaves each connection open. Returns what each one heard.
@@ -231,7 +226,7 @@ fn play_patched_pack(pack: Str) -> List<Text> {
   ]
   var heard = List<Text>()
   for turn in 0..3 {
-    heard.push(exchange("{pack}-{turn}", "pack {pack} {token}\ntalk stage\n"))
+    heard.push(send("{pack}-{turn}", "pack {pack} {token}\ntalk stage\n"))
 
     // This races with its next sign-in.
     heard[turn].add(write_bytes("{pack}-{turn}", moves[Sim.below(3)], 0s).bytes().utf8_lossy())
@@ -241,7 +236,7 @@ fn play_patched_pack(pack: Str) -> List<Text> {
 }
 
 fn play_patching_director(cast: [Text]) {
-  send("console", "console {token}\n")
+  sign_in_console()
   for _ in 0..6 {
     target = "{cast[Sim.below(cast.size)]} {limits[Sim.below(2)].0}"
     orders = ["unpatch {target}\n", "patch {target}\n", "unpatch {target}\npatch {target}\n"]
@@ -272,7 +267,7 @@ test "as packs take over and are repatched, each hears only of the channels that
   cast = packs[..3]
   scenarios.run(run_station, autostart: false, () => {
     write_file("patch.txt", cast.map(pack => "{pack} {token} stage cams\n").join(""))
-    scenarios.start(settings() + ["--patch", "patch.txt"])
+    scenarios.start(settings("--patch patch.txt {channels()}"))
     always(
       () => is_within_limits() and is_in_press_order() and Roster.are_lights_in_order,
       () => {
@@ -281,10 +276,10 @@ test "as packs take over and are repatched, each hears only of the channels that
         })
 
         wait(200ms)
-        listed = exchange("console", "packs\n")
+        listed = send("console", "packs\n")
         for index, pack in cast {
           for turn, earlier in played[index] {
-            heard = earlier + exchange("{pack}-{turn}", "")
+            heard = earlier + receive("{pack}-{turn}")
             expect heard.ends_with("bye replaced\n") == (turn < 2)
             for (channel, _) in limits {
               is_patched = check_patched_link(heard, channel)
@@ -303,12 +298,12 @@ test "as packs take over and are repatched, each hears only of the channels that
 }
 
 fn play_limiting_director() {
-  send("console", "console {token}\n")
+  sign_in_console()
   for _ in 0..5 {
     was = Roster.stage_limits[0]
     asked = 1 + Sim.below(4)
     Roster.stage_limits = [was, asked]
-    heard = exchange("console", "limit stage {asked}\nlist\n")
+    heard = send("console", "limit stage {asked}\nlist\n")
     is_set = heard.starts_with("ok\n")
     expect is_set or (asked < was and heard.starts_with("error too_many_talkers\n"))
     limit = if is_set { asked } else { was }
@@ -320,7 +315,7 @@ fn play_limiting_director() {
 test "as packs press and release, a channel goes by the limit that the console last set" {
   cast = packs[..4]
   moves = ["talk stage\ntalk cams\n", "release\n", "release\ntalk stage\n"]
-  with_station(() => {
+  with_witness(() => {
     always(
       () => Roster.stage_limits.any(limit => goes_by("stage", limit)) and goes_by("cams", 1),
       () => {
