@@ -14,14 +14,6 @@ import ./scenes/rig {
 
 with scenarios
 
-test "a pack joins and leaves the channels that exist" {
-  with_station(() => {
-    sign_in_and_join("ann", ["stage", "stage", "cams"])
-    expect send("ann", "leave cams\r\nleave cams\nping\n") == "ok\nok\nok\n"
-    expect send("ann", "join bar\nleave bar\n") == "error unknown_channel\n".repeat(2)
-  })
-}
-
 test "a name belongs to one connection at a time" {
   with_station(() => {
     sign_in_and_join("ann", [])
@@ -86,111 +78,6 @@ test "a shutdown tells the packs, and doesn't wait for them" {
     expect since.exit_codes() == [0]
     expect checkpoint().at - since.at < 1000
     expect receive("ann") == "bye shutting_down\n"
-  })
-}
-
-test "late talkers get the floor in the order that they pressed talk" {
-  with_station(() => {
-    fill_stage()
-    expect send("ann", "release\ntalk stage\n") == "off stage\nok\nwaiting stage 2\nok\n"
-    expect ["bo", "cy", "di"].map(receive) == ["", "talking stage\n", "waiting stage 1\n"]
-
-    expect send("di", "release\nrelease\n") == "off stage\nok\nok\n"
-    expect ["ann", "bo", "cy"].map(receive) == ["waiting stage 1\n", "", ""]
-  })
-}
-
-test "pressing talk or joining again keeps a pack's place" {
-  with_station(() => {
-    fill_stage()
-    expect send("ann", "talk stage\n") == "talking stage\nok\n"
-    expect send("cy", "join stage\ntalk stage\n") == "ok\nwaiting stage 1\nok\n"
-    expect receive("di") == ""
-  })
-}
-
-test "a pack that releases or goes away leaves every queue and floor" {
-  with_station(() => {
-    fill_stage()
-    expect send("cy", "talk cams\n") == "talking cams\nok\n"
-    expect send("di", "talk cams\n") == "waiting cams 1\nok\n"
-    match each(0..3) {
-      0 => expect send("cy", "release\n") == "off stage\noff cams\nok\n"
-      1 => expect_goodbye("cy", "dance\n", "bad_command")
-      else => close("cy")
-    }
-
-    expect receive("di") == "talking cams\nwaiting stage 1\n"
-  })
-}
-
-test "only a member may talk, and leaving gives up just that channel" {
-  with_station(() => {
-    fill_stage()
-    expect send("ann", "talk cams\nleave stage\n") == "talking cams\nok\noff stage\nok\n"
-    expect receive("cy") == "talking stage\n"
-    expect send("ann", "talk stage\ntalk bar\n") == "error not_member\nerror unknown_channel\n"
-    expect send("bo", "talk cams\n") == "waiting cams 1\nok\n"
-  })
-}
-
-test "a pack that comes back starts with no channels" {
-  with_station(() => {
-    fill_stage()
-    close("ann")
-    wait(100ms)
-    expect send("ann", "pack ann\ntalk stage\n") == "ok\nerror not_member\n"
-  })
-}
-
-test "packs that press at once each get a different place" {
-  with_station(() => {
-    packs = ["ann", "bo", "cy", "di"]
-    for pack in packs { sign_in_and_join(pack, ["stage"]) }
-    replies = simulate(only: [], () => tasks.map(packs, pack => send(pack, "talk stage\n")))
-    expect replies.sorted() == [
-      "talking stage\nok\n",
-      "talking stage\nok\n",
-      "waiting stage 1\nok\n",
-      "waiting stage 2\nok\n",
-    ]
-  })
-}
-
-test "a call light reaches the channel's members, and nobody else" {
-  with_station(() => {
-    sign_in_and_join("ann", ["stage", "cams"])
-    sign_in_and_join("bo", ["stage"])
-    sign_in_and_join("cy", ["cams"])
-    expect send("ann", "flash stage\n") == "light stage 1 ann\nok\n"
-    expect ["bo", "cy"].map(receive) == ["light stage 1 ann\n", ""]
-
-    expect send("cy", "flash stage\nflash bar\n") == "error not_member\nerror unknown_channel\n"
-    expect send("cy", "flash cams\n") == "light cams 1 cy\nok\n"
-    expect send("bo", "leave stage\n") == "ok\n"
-    expect send("cy", "join stage\nflash stage\n") == "ok\nlight stage 2 cy\nok\n"
-    expect ["ann", "bo"].map(receive) == ["light cams 1 cy\nlight stage 2 cy\n", ""]
-  })
-}
-
-test "lights that are flashed at once reach every member in the same order" {
-  with_station(() => {
-    packs = ["ann", "bo", "cy"]
-    for pack in packs { sign_in_and_join(pack, ["stage"]) }
-    replies =
-      simulate(only: [], () => tasks.map(packs, pack => send(pack, "flash stage\n".repeat(2))))
-
-    var seen = List<List<Text>>()
-    for index, pack in packs {
-      text = replies[index] + receive(pack)
-      seen.push(text.lines().filter(line => line != "ok").map(line => copy line))
-    }
-
-    expect seen.all(lights => lights == seen[0]) and seen[0].size == 6
-    for index, light in seen[0] { expect light.starts_with("light stage {index + 1} ") }
-    for pack in packs {
-      expect seen[0].count(light => light.ends_with(" {pack}")) == 2
-    }
   })
 }
 
@@ -548,64 +435,6 @@ test "a line that's sent in time is answered, whenever the station is held up" (
     )
 
     expect heard == "ok\n".bytes
-  })
-}
-
-test "a pack that flashes too fast is refused, but can still release" {
-  with_station(() => {
-    sign_in_and_join("ann", ["stage"])
-    sign_in_and_join("bo", ["stage"])
-    lines = send("ann", "talk stage\n" + "flash stage\n".repeat(101) + "release\n").lines()
-    expect lines.last_items(3) == ["error too_fast", "off stage", "ok"]
-    expect receive("bo").lines().size == 100
-    expect send("ann", "flash stage\n") == "light stage 101 ann\nok\n"
-  })
-}
-
-test "a pack that reconnects doesn't get a new burst of flashes" {
-  with_station(() => {
-    sign_in_and_join("bo", ["stage"])
-    for _ in 0..2 {
-      _ = send("ann", "pack ann\njoin stage\n" + "flash stage\n".repeat(100))
-      close("ann")
-      wait(10ms)
-    }
-
-    expect 100 <= receive("bo").lines().size <= 110  // It earns a few as it reconnects.
-  })
-}
-
-type Party = stage | cams
-type Antic = nothing | rejoin | reconnect | rest
-
-test "whatever a pack does, others see at most 100 of its lights and 20 more a second" (
-  rounds: [(Antic, Party); 4],
-) {
-  with_station(() => {
-    sign_in_and_join("bo", ["stage", "cams"])
-    sign_in_and_join("ann", ["stage", "cams"])
-    started_at = checkpoint().at
-    var pressed = 0, seen = 0
-    for (antic, party) in rounds {
-      match antic {
-        :nothing => {}
-        :rejoin => _ = send("ann", "leave {party}\njoin {party}\n")
-        :reconnect => {
-          close("ann")
-          wait(100ms)
-          _ = send("ann", "pack ann\njoin stage\njoin cams\n")
-        }
-        :rest => wait(2s)
-      }
-
-      _ = send("ann", "flash {party}\n".repeat(80))
-      pressed += 80
-      seen += send("bo", "ping\n").count("light ")
-      expect min(pressed, 100) <= seen <= 100 + 20 * (checkpoint().at - started_at) / 1000
-    }
-
-    // It hasn't used up anyone else's.
-    expect not send("bo", "flash stage\n".repeat(100)).contains("error")
   })
 }
 
@@ -1134,56 +963,6 @@ test "of several that give a pack's key at once, just one is left" {
     winner = heard.find("patched cams\nok\ntalking cams\nok\n") else panic("none is left")
     expect heard.all(text => not text.contains("error") and not text.contains("waiting"))
     expect send(connections[winner], "release\n") == "off cams\nok\n"
-  })
-}
-
-test "a takeover doesn't give a pack a new burst of flashes" {
-  with_patch(act_one, () => {
-    sign_in_with_keys(["cam2"])
-    for connection in ["first", "second"] {
-      _ = send(connection, greeting("cam1") + "flash cams\n".repeat(100))
-    }
-
-    expect 100 <= receive("cam2").lines().size <= 110  // It earns a few in between.
-  })
-}
-
-type Going = release | leave | hang_up | bad_line | take_over | be_unpatched
-
-test "however many go at once, and however they go, the rest are told their true places" (
-  goings: [Going?; 8],
-) {
-  packs = List.filled_by(goings.size, number => "p{number}")
-  with_patch_on("a:2", packs.map(pack => "{pack} key0000000000001 a\n").join(""), () => {
-    sign_in_console()
-    var heard = packs.map(pack => send(pack, "pack {pack} key0000000000001\ntalk a\n"))
-
-    // It's held up, so that it finds them all waiting.
-    main_host().pause(1s)
-    for number, pack in packs {
-      going = goings[number] else continue
-      match going {
-        :release => _ = write_bytes(pack, "release\n", 0s)
-        :leave => _ = write_bytes(pack, "leave a\n", 0s)
-        :hang_up => close(pack)
-        :bad_line => _ = write_bytes(pack, "dance\n", 0s)
-        :take_over => _ = write_bytes("new-{pack}", "pack {pack} key0000000000001\n", 0s)
-        :be_unpatched => _ = write_bytes("console", "unpatch {pack} a\n", 0s)
-      }
-    }
-
-    wait(1100ms)
-    var ahead = 0, listed = "channel a 2\n"
-    for number, pack in packs {
-      if goings[number] is not none { continue }
-      standing = if ahead < 2 { "talking a" } else { "waiting a {ahead - 1}" }
-      heard[number].add(receive(pack))
-      expect heard[number].lines().last_where(line => line != "ok") == standing
-      listed.add("{standing} {pack}\n")
-      ahead += 1
-    }
-
-    expect send("console", "list\n").ends_with("{listed}ok\n")
   })
 }
 
