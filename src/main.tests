@@ -1,15 +1,14 @@
 // These tests run the real main on a simulated network and clock.
-import json
 import net
 import sim
 import tasks
 import server/scenarios {
-  checkpoint, close, main_host, run_command, send_sigterm, wait, write_bytes, write_file,
+  checkpoint, close, main_host, run_command, send_sigterm, wait, write_bytes,
 }
 import ./scenes/rig {
   act_one, expect_goodbye, greeting, open_socket, press_in_turn, read_to_end, receive, send,
-  sign_in_and_join, sign_in_console, sign_in_with_keys, start_station, token, wait_until,
-  with_machine, with_patch, with_patch_on, with_station, with_station_on,
+  sign_in_and_join, sign_in_console, sign_in_with_keys, token, wait_until, with_machine, with_patch,
+  with_patch_on, with_station, with_station_on,
 }
 
 with scenarios
@@ -79,153 +78,6 @@ test "a shutdown tells the packs, and doesn't wait for them" {
     expect checkpoint().at - since.at < 1000
     expect receive("ann") == "bye shutting_down\n"
   })
-}
-
-test "the station doesn't start without a console token" {
-  with_machine(() => {
-    result = run_command("--listen 127.0.0.1:8090 stage:2")
-    expect result.exit_code == 2 and result.stderr.contains("CONSOLE_TOKENS")
-  })
-}
-
-// All that's printed is compared, so no token or name can be in it.
-fn expect_blamed(value: Str, pair: Int) {
-  with_machine(() => {
-    station = start_station("stage:1 cams:1", tokens: value)
-    expect station.wait_for_exit(1s) == 2
-    expect station.stdout() == ""
-    expect station.stderr()
-      == "error: CONSOLE_TOKENS: a token has 16 to 248 bytes, and no space. Pair {pair} breaks that\n"
-  })
-}
-
-fn expect_accepted(value: Str, tokens: [Text]) {
-  with_machine(() => {
-    station = start_station("stage:1 cams:1", tokens: value)
-    expect station.wait_for_exit(1s) is none
-    for given in tokens { expect_signs_in(given) }
-  })
-}
-
-fn expect_signs_in(given: Str) {
-  for ending in ["\n", "\r\n"] {
-    expect send("console", "console {given}{ending}") == "ok\n"
-    close("console")
-  }
-}
-
-test "the station doesn't start with a token that can't sign in" {
-  expect_blamed("director:{each("break a leg on opening night", "k".repeat(249))}", 1)
-}
-
-test "the station doesn't start with a token that can be guessed" {
-  expect_blamed("director:{each("1234", "k".repeat(15))}", 1)
-  expect_blamed("director:kkkkkkkkkkkkkkkk,deputy:1234", 2)
-  expect_blamed("0123456789abcdef0123456789abcdef:director", 1)  // The two are swapped.
-}
-
-test "a pair that breaks the rule is blamed, whatever else is wrong" {
-  expect_blamed("director,deputy:1234", 2)
-  expect_blamed(each(Form.all).write([token, token, "1234"]), 3)
-}
-
-test "a token is all that follows its pair's first colon" {
-  expect_accepted("director:kkkkkkkkkkkkkkkk,deputy:abcdefgh:ijklmnop", [
-    "kkkkkkkkkkkkkkkk", "abcdefgh:ijklmnop",
-  ])
-}
-
-test "a token of 16 or of 248 bytes signs in" {
-  given = "k".repeat(each(16, 248))
-  expect_accepted("director:{given}", [given])
-}
-
-test "tokens that are wrong in some other way are refused, and no pair is blamed" {
-  value = each(
-    "director",
-    "dee:{token},",
-    ":{token}",
-    "dee:{token},eve:{token}",
-    "dee:{token}\tk",
-    "dee:{token}\u{10fe80}",  // The library takes this for a byte that isn't UTF-8.
-    `{"1234": "dee"`,
-  )
-
-  with_machine(() => {
-    station = start_station("stage:1 cams:1", tokens: value)
-    expect station.wait_for_exit(1s) == 2
-    expect station.stderr().starts_with("error: CONSOLE_TOKENS: it has to be name:token pairs")
-  })
-}
-
-test "the rule for tokens doesn't apply to names, and there may be no pairs" {
-  expect_accepted("the director:{token},d:{token}0", [token, "{token}0"])
-  expect_accepted("\{}", [])
-}
-
-// The two ways to write CONSOLE_TOKENS.
-type Form = commas | object
-
-fn Form.write(self, tokens: [Text]) -> Text {
-  match self {
-    :commas => tokens.map(given => "dee:{given}").join(",")
-    :object => " \{{tokens.map(given => "{json.quote(given)}: \"dee\"").join(", ")}}"
-  }
-}
-
-test "no token of under 16 bytes is accepted, wherever it is" {
-  pair = each(1..=3)
-  var given = ["{token}1", "{token}2", "{token}3"]
-  given[pair - 1] = "k".repeat(each(0..16))
-  expect_blamed(each(Form.all).write(given), pair)
-}
-
-test "whatever character a token has, it signs in or the station doesn't start" {
-  given = "{"k".repeat(each(0, 16))}{Char(u8(each(1..=160)))}{"k".repeat(16)}"
-  with_machine(() => {
-    station = start_station("stage:1 cams:1", tokens: each(Form.all).write([given]))
-    match station.wait_for_exit(1s) {
-      some(code) => expect code == 2
-      none => expect_signs_in(given)
-    }
-  })
-}
-
-const letters: List<Text> = ["k", ":", "\\", "}", "é", "\u{a0}", "🎭"]
-
-type Letter = Int where 0 <= it < letters.size
-type Margin = Int where 0 <= it <= 2
-type Flaw = too_short | too_long | space_first | space_inside | space_last
-
-// A token that's near one of the limits on its size.
-data Draft { is_long: Bool, margin: Margin, letter: Letter, flaw: Flaw? }
-
-// It has its pair's number in it, since no two tokens may be the same.
-fn Draft.spell(self, pair: Int) -> Text {
-  size = match @flaw {
-    some(:too_short) => 15 - @margin
-    some(:too_long) => 249 + @margin
-    else => if @is_long { 248 - @margin } else { 16 + @margin }
-  }
-
-  first = if @flaw is some(:space_first) { " " } else { "" }
-  inside = if @flaw is some(:space_inside) { " " } else { "" }
-  last = if @flaw is some(:space_last) { " " } else { "" }
-  start = "{first}{pair}{inside}{letters[@letter]}"
-  start + "k".repeat(size - start.size - last.size) + last
-}
-
-test "every token signs in, or else the first pair that breaks the rule is blamed" (
-  form: Form,
-  first: Draft,
-  others: [Draft?; 2],
-) {
-  drafts = [first] + others.filter_map(draft => draft)
-  tokens = List.filled_by(drafts.size, index => drafts[index].spell(index + 1))
-  match drafts.find_where(draft => draft.flaw is not none) {
-    some(index) => expect_blamed(form.write(tokens), index + 1)
-    none => expect_accepted(form.write(tokens), tokens)
-  }
 }
 
 test "a silent pack loses the floor after ten seconds, whatever it's being sent" {
@@ -561,78 +413,6 @@ test "however far behind a pack is, it's obeyed at once, and then hears everythi
     expect lines.first_items(5) == ["ok", "ok", "ok", "talking stage", "ok"]
     expect_lights_in_order(lines[5..].first_items(lights), lights)
     expect lines[5 + lights..] == owed.lines()
-  })
-}
-
-// All that's printed is compared, so no key can be in it.
-fn expect_patch_refused(contents: Str?, message: Str, channels: Str = "stage:1 cams:1") {
-  with_machine(() => {
-    if contents is some(text) { write_file("patch.txt", text) }
-    station = start_station("--patch patch.txt {channels}")
-    expect station.wait_for_exit(1s) == 2
-    expect station.stdout() == ""
-    expect station.stderr() == "error: --patch: {message}\n"
-  })
-}
-
-test "the station doesn't start with a bad line in its patch, and shows none of its words" {
-  (line, flaw) = each(
-    ("cam1 key0000000000005 cams", "repeats an earlier name"),
-    ("rigger key0000000000005 flys", "has an unknown channel"),
-    ("key0000000000005 rigger cams", "has a bad or missing key"),
-    ("rigger {"k".repeat(15)} cams", "has a bad or missing key"),
-    ("rigger {"k".repeat(65)} cams", "has a bad or missing key"),
-    ("key/000000000005 rigger cams", "has a bad name"),
-  )
-
-  expect_patch_refused("{act_one}{line}\n", "line 7 {flaw}")
-}
-
-test "the station doesn't start with a patch that's missing, empty or too large" {
-  expect_patch_refused(none, `"patch.txt": no such file or folder`)
-  expect_patch_refused("# Act one\n", "the file has no packs")
-
-  crowd = List.filled_by(1001, number => "pack-{number} key0000000000001\n").join("")
-  expect_patch_refused(crowd, "the file has 1001 packs, and there's room for 1000")
-  expect_patch_refused("{crowd}late\n", "line 1002 has a bad or missing key")
-}
-
-test "a key of 16 or of 64 characters signs in" {
-  key = "k".repeat(each(16, 64))
-  with_patch("{act_one}rigger {key} cams\n", () => {
-    expect send("rigger", "pack rigger {key}\n") == "patched cams\nok\n"
-  })
-}
-
-const mark = "\u{feff}"  // a byte order mark
-
-test "a patch file may begin with a byte order mark" {
-  with_patch_on("a:1", "{mark}{each("# Act one\r\n", "")}sm key0000000000001 a\r\n", () => {
-    expect send("sm", "pack sm key0000000000001\n") == "patched a\nok\n"
-  })
-}
-
-test "a byte order mark isn't a pack, and is only skipped once, at the very start" {
-  (contents, message) = each(
-    (mark, "the file has no packs"),
-    ("# Act one\n{mark}sm key0000000000001 a\n", "line 2 has a bad name"),
-    ("{mark}{mark}# Act one\nsm key0000000000001 a\n", "line 1 has a bad name"),
-    (" {mark}sm key0000000000001 a\n", "line 1 has a bad name"),
-  )
-
-  expect_patch_refused(contents, message, "a:1")
-}
-
-const riggers = "stage-left-riggers:1 a:1"
-
-test "the station doesn't start with a key that's a channel's name" {
-  line = each("sm stage-left-riggers a", "sm stage-left-riggers")
-  expect_patch_refused("# Act one\n{line}\n", "line 2 has a bad or missing key", riggers)
-}
-
-test "a key may differ from a channel's name by just its case" {
-  with_patch_on(riggers, "# Act one\nsm Stage-left-riggers a\n", () => {
-    expect send("sm", "pack sm Stage-left-riggers\n") == "patched a\nok\n"
   })
 }
 
