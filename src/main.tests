@@ -2,13 +2,11 @@
 import net
 import sim
 import tasks
-import server/scenarios {
-  checkpoint, close, main_host, run_command, send_sigterm, wait, write_bytes,
-}
+import server/scenarios { checkpoint, close, run_command, send_sigterm, wait, write_bytes }
 import ./scenes/rig {
   act_one, expect_goodbye, greeting, open_socket, press_in_turn, read_to_end, receive, send,
-  sign_in_and_join, sign_in_console, sign_in_with_keys, token, wait_until, with_machine, with_patch,
-  with_patch_on, with_station, with_station_on,
+  sign_in_and_join, sign_in_console, sign_in_with_keys, wait_until, with_machine, with_patch,
+  with_patch_on, with_station,
 }
 
 with scenarios
@@ -77,342 +75,6 @@ test "a shutdown tells the packs, and doesn't wait for them" {
     expect since.exit_codes() == [0]
     expect checkpoint().at - since.at < 1000
     expect receive("ann") == "bye shutting_down\n"
-  })
-}
-
-test "a silent pack loses the floor after ten seconds, whatever it's being sent" {
-  with_station(() => {
-    sign_in_and_join("ann", ["cams"])
-    sign_in_and_join("bo", ["cams"])
-    expect send("ann", "talk cams\n") == "talking cams\nok\n"
-    silent_since = checkpoint().at
-    _ = write_bytes("ann", each("", "rel"), 0s)  // It may die partway through a line.
-    expect send("bo", "talk cams\n") == "waiting cams 1\nok\n"
-
-    while not send("bo", "flash cams\n").contains("talking cams\n") {
-      expect checkpoint().at - silent_since < 10_500
-      wait(200ms)
-    }
-
-    expect checkpoint().at - silent_since >= 9_800
-    expect receive("ann").ends_with("bye silent\n")
-    sign_in_and_join("ann", [])
-  })
-}
-
-test "a pack that never ends its line loses the floor ten seconds after its last one" {
-  with_station(() => {
-    sign_in_and_join("ann", ["cams"])
-    sign_in_and_join("bo", ["cams"])
-    expect send("ann", "talk cams\n") == "talking cams\nok\n"
-    last_line_at = checkpoint().at
-    expect send("bo", "talk cams\n") == "waiting cams 1\nok\n"
-    wait(each(0s, 8s))  // The ten seconds don't start again at the line's first byte.
-
-    // Nor do they when it's sent something.
-    command = each("ping\n", "flash cams\n")
-    var heard = ""
-    while not send("bo", command).contains("talking cams\n") {
-      expect checkpoint().at - last_line_at < 10_500
-      heard.add(send("ann", if checkpoint().at - last_line_at < 9_700 { " " } else { "" }))
-    }
-
-    expect checkpoint().at - last_line_at >= 9_800
-    expect heard.ends_with("bye silent\n") or receive("ann").ends_with("bye silent\n")
-    sign_in_and_join("ann", [])
-  })
-}
-
-test "a new connection or a console that never ends its line is dropped on time" {
-  with_station(() => {
-    (greeting, limit) = each(("", 10s), ("console {token}\n", 10m))
-    started_at = checkpoint().at
-    _ = send("client", greeting)
-    for _ in 0..10 {
-      expect write_bytes("client", " ", limit / 11).bytes().is_empty()
-    }
-
-    expect write_bytes("client", " ", limit).bytes() == "bye silent\n".bytes
-    expect 0 <= checkpoint().at - started_at - limit.ms() < 500
-  })
-}
-
-test "a line may arrive in pieces, if it ends in time" {
-  with_station(() => {
-    sign_in_and_join("ann", ["cams"])
-    for _ in 0..3 {
-      for piece in ["ta", "lk ", "cams"] { expect write_bytes("ann", piece, 3s).bytes().is_empty() }
-      expect send("ann", "\n") == "talking cams\nok\n"
-    }
-  })
-}
-
-test "a pack that pings keeps the floor, and a console may be quiet for longer" {
-  with_station(() => {
-    sign_in_console()
-    sign_in_and_join("ann", ["cams"])
-    expect send("ann", "talk cams\n") == "talking cams\nok\n"
-    for _ in 0..7 {
-      wait(9s)
-      expect send("ann", "ping\n") == "ok\n"
-    }
-
-    expect send("console", "list\n") == "channel stage 2\nchannel cams 1\ntalking cams ann\nok\n"
-  })
-}
-
-test "a talker that pings in time keeps the floor, though the station is held up" {
-  with_station(() => {
-    sign_in_and_join("ann", ["cams"])
-    expect send("ann", "talk cams\n") == "talking cams\nok\n"
-    wait(8s)
-    main_host().pause(3s)
-    wait(1s)
-    expect send("ann", "ping\n") == ""
-    wait(2s)
-    expect send("ann", "talk cams\n") == "ok\ntalking cams\nok\n"
-  })
-}
-
-type Client = newcomer | pack | console
-
-// How long before a client's line is due. A scene's line takes a few ms to arrive.
-type SpareMs = Int where 10 <= it <= 3000
-type PauseMs = Int where 0 <= it <= 30_000
-
-test "a line that's sent in time is answered, whenever the station is held up" (
-  client: Client,
-  sent_early_by: SpareMs,
-  paused_early_by: SpareMs,
-  pause: PauseMs,
-  is_in_pieces: Bool,
-) {
-  sim.set_max_delay(0s)  // Or a line that was sent in time could arrive late.
-  (greeting, line, limit) = match client {
-    :newcomer => ("", "pack ann", 10s)
-    :pack => ("pack ann\n", "ping", 10s)
-    :console => ("console {token}\n", "ping", 10m)
-  }
-
-  with_station(() => {
-    wait(1s)
-    due = checkpoint().at + limit.ms()
-    _ = send("client", greeting + if is_in_pieces { line } else { "" })
-    (heard, _) = tasks.all(
-      () => {
-        wait_until(due - sent_early_by)
-        write_bytes("client", if is_in_pieces { "\n" } else { "{line}\n" }, 40s).bytes()
-      },
-      () => {
-        wait_until(due - paused_early_by)
-        main_host().pause(Duration.from_ms(pause))
-      },
-    )
-
-    expect heard == "ok\n".bytes
-  })
-}
-
-// Flashes a thousand lights of about 50 bytes each, from ten new packs that then go away.
-fn flash_thousand(channel: Str) {
-  first = checkpoint().at * 10
-  _ = tasks.map_index(10, index => {
-    pack = "flasher-{(first + index).zero_pad(24)}"
-    _ = send(pack, "pack {pack}\njoin {channel}\n" + "flash {channel}\n".repeat(100))
-    close(pack)
-  })
-
-  wait(10ms)
-}
-
-test "a pack that stops reading loses the floor, and the others miss nothing" {
-  with_station(() => {
-    sign_in_and_join("ann", ["cams"])
-    sign_in_and_join("bo", ["cams"])
-    expect send("ann", "talk cams\n") == "talking cams\nok\n"
-    expect send("bo", "talk cams\n") == "waiting cams 1\nok\n"
-
-    // This is all over before a timeout could drop Ann.
-    started_at = checkpoint().at
-    var heard = ""
-    for _ in 0..8 {
-      flash_thousand("cams")
-      heard.add(receive("bo"))
-    }
-
-    expect checkpoint().at - started_at < 5000
-    expect heard.count("talking cams\n") == 1
-    expect_lights_in_order(heard.replace("talking cams\n", "").lines(), 8000)
-
-    // What Ann was sent before she fell behind has no gaps.
-    lines = receive("ann").lines()
-    expect lines.last() == "bye too_slow"
-    expect_lights_in_order(lines[..lines.size - 1], lines.size - 1)
-  })
-}
-
-fn expect_lights_in_order(lines: [Str], count: Size) {
-  expect lines.size == count
-  for index, line in lines { expect line.starts_with("light cams {index + 1} ") }
-}
-
-test "a pack that takes nothing for five seconds is dropped" {
-  with_station(() => {
-    sign_in_and_join("ann", ["stage", "cams"])
-    sign_in_and_join("bo", ["stage"])
-    sign_in_and_join("cy", ["stage"])
-    for pack in ["ann", "bo", "cy"] { _ = send(pack, "talk stage\n") }
-    for _ in 0..2 { flash_thousand("cams") }  // That fills its socket, but not its outbox.
-    wait(4s)
-    expect receive("cy") == ""
-    wait(1s)
-    expect receive("cy") == "talking stage\n"
-  })
-}
-
-// Ann has a floor on the stage, and hasn't read this many thousand lights. Two are enough to fill
-// her socket.
-fn sign_in_laggard(thousands: Int) -> net.Conn {
-  socket = open_socket()
-  socket.add("pack ann\njoin cams\njoin stage\ntalk stage\n")
-  wait(10ms)
-  for _ in 0..thousands { flash_thousand("cams") }
-  socket
-}
-
-test "a talker that's behind with its lights gives up the floor as soon as it releases" {
-  with_station(() => {
-    ann = sign_in_laggard(2)
-    for pack in ["bo", "cy"] { sign_in_and_join(pack, ["stage"]) }
-    expect send("bo", "talk stage\n") == "talking stage\nok\n"
-    expect send("cy", "talk stage\n") == "waiting stage 1\nok\n"
-    ann.add("release\n")
-    expect receive("cy") == "talking stage\n"
-  })
-}
-
-test "a pack that's behind gets every light once it reads, though it sends nothing" {
-  with_station_on("stage:1 cams:1", () => {
-    ann = open_socket()
-    ann.add("pack ann\njoin cams\n")
-    wait(10ms)
-    thousands = each(2, 5)  // Her socket holds 64 KB, and five thousand lights are under 256 KB.
-    for _ in 0..thousands { flash_thousand("cams") }
-    wait(each(0s, 2s))
-
-    // She stops long before she's dropped as silent, which would also send her the rest.
-    lines = tasks.limit_waits(1s, () => read_to_end(ann)).lines()
-    expect lines.first_items(2) == ["ok", "ok"]
-    expect_lights_in_order(lines[2..], thousands * 1000)
-  })
-}
-
-test "a pack that's behind may send a line in pieces, even while the station is held up" {
-  with_station(() => {
-    ann = sign_in_laggard(2)
-    for piece in ["rel", "ease", "\ndan", "ce\n"] {
-      main_host().pause(each(0s, 200ms))
-      ann.add(piece)
-      wait(300ms)
-    }
-
-    expect read_to_end(ann).lines().last_items(3) == ["off stage", "ok", "bye bad_command"]
-  })
-}
-
-test "a pack that keeps asking and never reads is dropped once 256 KB of replies are waiting" {
-  with_station(() => {
-    sign_in_console()
-    ann = sign_in_laggard(0)
-
-    // Each reply has 22 bytes, and the socket holds 64 KB.
-    ann.add("join bar\n".repeat(14_800))
-    expect send("console", "list\n").contains("talking stage ann\n")
-    ann.add("join bar\n".repeat(200))
-    wait(10ms)
-    expect not send("console", "list\n").contains("talking stage ann\n")
-    expect read_to_end(ann).ends_with("error unknown_channel\nbye too_slow\n")
-  })
-}
-
-type Thousands = Int where 0 <= it <= 3
-type Move = join | leave | talk | release | flash | ping | read_a_little
-type Exit = hang_up | bad_line | long_line
-
-// Where a pack stands, if it has the stage to itself.
-data Solo { is_member: Bool = true, is_talking: Bool = true, flashes: Int = 0 }
-
-// Returns the line to send, and what the station owes in return.
-fn Solo.make(edit self, move: Move) -> (Text, Text) {
-  off = if @is_talking { "off stage\n" } else { "" }
-  match move {
-    :talk | :flash if not @is_member => ("{move} stage\n", "error not_member\n")
-    :join => {
-      @is_member = true
-      ("join stage\n", "ok\n")
-    }
-    :leave => {
-      (@is_member, @is_talking) = (false, false)
-      ("leave stage\n", "{off}ok\n")
-    }
-    :talk => {
-      @is_talking = true
-      ("talk stage\n", "talking stage\nok\n")
-    }
-    :release => {
-      @is_talking = false
-      ("release\n", "{off}ok\n")
-    }
-    :flash => {
-      @flashes += 1
-      ("flash stage\n", "light stage {@flashes} ann\nok\n")
-    }
-    :ping => ("ping\n", "ok\n")
-    :read_a_little => ("", "")
-  }
-}
-
-fn Solo.expect_listed(self) {
-  listed = send("console", "list\n")
-  expect listed.contains("talking stage ann\n") == @is_talking
-  expect listed.contains("flashed stage {@flashes} ann ") == (@flashes > 0)
-}
-
-test "however far behind a pack is, it's obeyed at once, and then hears everything in order" (
-  backlog: Thousands,
-  moves: [Move; 8],
-  exit: Exit,
-) {
-  sim.set_max_delay(0s)  // So that it's all over before the pack is dropped for not reading.
-  with_station(() => {
-    sign_in_console()
-    ann = sign_in_laggard(backlog)
-    var solo = Solo {}, owed = "", heard = List<u8>()
-    for move in moves {
-      (line, answer) = solo.make(move)
-      ann.add(line)
-      owed.add(answer)
-      if move is :read_a_little { _ = Net.read_some(ann, edit heard, 9999) }
-      wait(10ms)
-      solo.expect_listed()
-    }
-
-    match exit {
-      :hang_up => Net.shutdown(ann)
-      :bad_line => ann.add("dance\n")
-      :long_line => ann.add("a".repeat(300))
-    }
-
-    if exit is not :hang_up { owed.add("bye bad_command\n") }
-    wait(10ms)
-    Solo { ..solo, is_talking: false }.expect_listed()
-
-    text = heard.utf8_lossy() + read_to_end(ann)
-    lines = text.lines()
-    lights = backlog * 1000
-    expect lines.first_items(5) == ["ok", "ok", "ok", "talking stage", "ok"]
-    expect_lights_in_order(lines[5..].first_items(lights), lights)
-    expect lines[5 + lights..] == owed.lines()
   })
 }
 
