@@ -1,6 +1,9 @@
 // Starting and stopping the station. The other scenes are in scenes/, with a file for each subject.
-import server/scenarios { checkpoint, run_command, send_sigterm }
-import ./scenes/rig { receive, sign_in_and_join, with_machine, with_station }
+import server/scenarios { checkpoint, close, run_command, send_sigterm, wait, write_file }
+import ./scenes/rig {
+  expect_goodbye, receive, send, sign_in_and_join, sign_in_console, sign_in_with_keys,
+  start_station, with_machine, with_station, with_station_on,
+}
 
 with scenarios
 
@@ -13,6 +16,16 @@ test "the station doesn't start with bad channels" {
   })
 }
 
+test "a second station on the same address exits with 1, and the first goes on" {
+  with_station_on("stage:1", () => {
+    sign_in_and_join("ann", ["stage"])
+    second = start_station("stage:1")
+    expect second.wait_for_exit(5s) == 1
+    expect not (second.stdout() + second.stderr()).contains("listening on")
+    expect send("ann", "talk stage\n") == "talking stage\nok\n"
+  })
+}
+
 test "a shutdown tells the packs, and doesn't wait for them" {
   with_station(() => {
     sign_in_and_join("ann", ["stage"])
@@ -21,5 +34,26 @@ test "a shutdown tells the packs, and doesn't wait for them" {
     expect since.exit_codes() == [0]
     expect checkpoint().at - since.at < 1000
     expect receive("ann") == "bye shutting_down\n"
+  })
+}
+
+test "a shutdown tells a pack with a key, a console and a newcomer alike" {
+  with_machine(() => {
+    write_file("patch.txt", "sm key0000000000001 a\n")
+    station = start_station("--patch patch.txt a:1")
+    wait(100ms)
+    sign_in_with_keys(["sm"])
+    sign_in_console()
+    expect receive("newcomer") == ""
+
+    signaled_at = checkpoint().at
+    station.signal(:term)
+    for connection in ["sm", "console", "newcomer"] {
+      expect_goodbye(connection, "", "shutting_down")
+      close(connection)
+    }
+
+    expect station.wait_for_exit(1s) == 0
+    expect checkpoint().at - signaled_at < 1000
   })
 }

@@ -1,8 +1,8 @@
 // The console's list and its cut.
 import server/scenarios { checkpoint, close, wait }
 import ./rig {
-  expect_goodbye, fill_stage, receive, send, sign_in_and_join, sign_in_console, token, with_station,
-  with_station_on,
+  expect_goodbye, fill_stage, receive, send, sign_in_and_join, sign_in_console, start_station,
+  token, with_machine, with_station, with_station_on,
 }
 
 with scenarios
@@ -66,6 +66,21 @@ test "the console does only what its line asked" {
 
     expect send("console", "cut cams\n") == "ok\n"
     expect packs.map(receive) == ["", "", "cut cams\n"]
+  })
+}
+
+test "each console's orders are logged in its own name, even a cut with nobody talking" {
+  with_machine(() => {
+    _ = start_station("a:1", tokens: "dee:{token}1,eve:{token}2")
+    wait(100ms)
+    expect send("dee", "console {token}1\n") == "ok\n"
+    expect send("eve", "console {token}2\n") == "ok\n"
+
+    since = checkpoint()
+    expect send("eve", "cut a\n") == "ok\n"
+    expect send("dee", "limit a 2\n") == "ok\n"
+    expect send("eve", "list\n") == "channel a 2\nok\n"
+    expect since.log_lines() == [`"eve" forced the talkers off a`, `"dee" set the limit of a to 2`]
   })
 }
 

@@ -3,6 +3,7 @@ import tasks
 import server/scenarios { checkpoint, close, wait }
 import ./rig {
   act_one, greeting, receive, send, sign_in_and_join, sign_in_with_keys, with_patch, with_station,
+  with_station_on,
 }
 
 with scenarios
@@ -52,6 +53,15 @@ test "a pack that flashes too fast is refused, but can still release" {
     expect lines.last_items(3) == ["error too_fast", "off stage", "ok"]
     expect receive("bo").lines().size == 100
     expect send("ann", "flash stage\n") == "light stage 101 ann\nok\n"
+  })
+}
+
+test "a flash that's refused counts toward that pack's limit, and no other's" {
+  with_station_on("stage:1", () => {
+    for pack in ["ann", "bo"] { sign_in_and_join(pack, ["stage"]) }
+    expect send("ann", "flash nowhere\n".repeat(100) + "flash stage\n")
+      == "error unknown_channel\n".repeat(100) + "error too_fast\n"
+    expect send("bo", "flash stage\n") == "light stage 1 bo\nok\n"
   })
 }
 

@@ -1,5 +1,5 @@
 // Changing a channel's talker limit from the console.
-import server/scenarios { checkpoint, close, wait, write_file }
+import server/scenarios { checkpoint, close, main_host, wait, write_bytes, write_file }
 import ./rig {
   expect_goodbye, press_in_turn, receive, send, sign_in_and_join, sign_in_console, start_station,
   with_machine, with_station, with_station_on,
@@ -52,6 +52,30 @@ test "presses and cuts go by a higher limit" {
     expect send("console", "cut cams\n") == "ok\n"
     for pack in crew[..4] { expect receive(pack) == "cut cams\n" }
     expect receive("ed") == "talking cams\n"
+  })
+}
+
+test "if a limit goes up just as a waiting pack goes, the rest are told where they end up" {
+  with_station_on("a:1", () => {
+    packs = ["p0", "p1", "p2", "p3", "p4"]
+    for pack in packs { sign_in_and_join(pack, ["a"]) }
+    press_in_turn("a", packs)
+    sign_in_console()
+
+    main_host().pause(1s)
+    closes_first = each(true, false)
+    if closes_first { close("p2") }
+    _ = write_bytes("console", "limit a 2\n", 0s)
+    if not closes_first { close("p2") }
+    wait(1100ms)
+
+    expect ["console", "p0"].map(receive) == ["ok\n", ""]
+    for (pack, standing) in [("p1", "talking a"), ("p3", "waiting a 1"), ("p4", "waiting a 2")] {
+      expect receive(pack).lines().last() == standing
+    }
+
+    expect send("console", "list\n")
+      == "channel a 2\ntalking a p0\ntalking a p1\nwaiting a 1 p3\nwaiting a 2 p4\nok\n"
   })
 }
 

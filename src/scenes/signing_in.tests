@@ -4,7 +4,7 @@ import tasks
 import server/scenarios { close, wait }
 import ./rig {
   act_one, expect_goodbye, greeting, open_socket, read_to_end, receive, send, sign_in_and_join,
-  sign_in_console, sign_in_with_keys, with_patch, with_station,
+  sign_in_console, sign_in_with_keys, with_patch, with_station, with_station_on,
 }
 
 with scenarios
@@ -32,6 +32,19 @@ test "of several that ask for a name at once, just one gets it" {
     // Those that were turned away didn't take it off the floor as they went.
     sign_in_and_join("bo", ["cams"])
     expect send("bo", "talk cams\n") == "waiting cams 1\nok\n"
+  })
+}
+
+test "the names of packs and channels are case-sensitive" {
+  with_station_on("stage:1 Stage:1", () => {
+    sign_in_and_join("ann", ["stage"])
+    sign_in_and_join("Ann", ["Stage"])
+    expect send("ann", "talk stage\n") == "talking stage\nok\n"
+    expect send("Ann", "talk stage\ntalk Stage\njoin STAGE\n")
+      == "error not_member\ntalking Stage\nok\nerror unknown_channel\n"
+    sign_in_console()
+    expect send("console", "list\n")
+      == "channel stage 1\ntalking stage ann\nchannel Stage 1\ntalking Stage Ann\nok\n"
   })
 }
 

@@ -4,7 +4,7 @@ import tasks
 import server/scenarios { checkpoint, close, wait, write_bytes }
 import ./rig {
   act_one, expect_goodbye, greeting, open_socket, press_in_turn, read_to_end, receive, send,
-  sign_in_console, sign_in_with_keys, wait_until, with_patch,
+  sign_in_console, sign_in_with_keys, wait_until, with_patch, with_patch_on,
 }
 
 with scenarios
@@ -26,6 +26,21 @@ test "a pack's new connection takes over, and the old one loses its floor and is
 
     sign_in_console()
     expect send("console", "list\n").ends_with("waiting cams 2 cam1\nok\n")
+  })
+}
+
+test "a new connection is on all of its pack's patch as it now is, and has no floor" {
+  with_patch("sm key0000000000001 stage\n", () => {
+    sign_in_with_keys(["sm"])
+    sign_in_console()
+    expect send("console", "patch sm cams\n") == "ok\n"
+    expect send("sm", "leave stage\ntalk cams\n") == "patched cams\nok\ntalking cams\nok\n"
+
+    expect send("second", greeting("sm")) == "patched stage\npatched cams\nok\n"
+    expect_goodbye("sm", "", "replaced")
+    expect send("console", "packs\n")
+      == "pack sm online\npatched sm stage in\npatched sm cams in\nok\n"
+    expect send("console", "list\n") == "channel stage 1\nchannel cams 1\nok\n"
   })
 }
 
@@ -56,6 +71,23 @@ test "a pack whose connection has ended has time to read the rest, unless it sig
     expect send("second", greeting(signs_in)) == "patched cams\nok\n"
     expect read_to_end(stuck).ends_with("ok\nbye bad_command\n") == (signs_in != "cam1")
     expect send("second", "talk cams\n") == "talking cams\nok\n"
+  })
+}
+
+test "a pack that's back after its old connection has closed disturbs none that came in between" {
+  with_patch_on("a:1", "sm key0000000000001 a\ncam key0000000000002 a\n", () => {
+    sign_in_with_keys(["sm"])
+    expect_goodbye("sm", "dance\n", "bad_command")
+    close("sm")
+    wait(1s)
+    expect send("cam", "pack cam key0000000000002\n") == "patched a\nok\n"
+    sign_in_console()
+    expect send("cam", "talk a\n") == "talking a\nok\n"
+
+    sign_in_with_keys(["sm"])
+    expect send("sm", "talk a\n") == "waiting a 1\nok\n"
+    expect send("cam", "ping\n") == "ok\n"
+    expect send("console", "list\n") == "channel a 1\ntalking a cam\nwaiting a 1 sm\nok\n"
   })
 }
 
