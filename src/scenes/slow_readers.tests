@@ -132,6 +132,18 @@ test "a pack that keeps asking and never reads is dropped once 256 KB of replies
   })
 }
 
+test "without a patch, an ended connection has five seconds to read, even if its name is back" {
+  with_station(() => {
+    stuck = open_socket()
+    stuck.add("pack ann\n" + "ping\n".repeat(23_000) + "dance\n")
+    wait(1s)
+    sign_in_and_join("ann", [])
+    is_in_time = each(true, false)
+    wait(if is_in_time { 3s } else { 5s })
+    expect read_to_end(stuck).ends_with("ok\nbye bad_command\n") == is_in_time
+  })
+}
+
 type Thousands = Int where 0 <= it <= 3
 type Move = join | leave | talk | release | flash | ping | read_a_little
 type Exit = hang_up | bad_line | long_line

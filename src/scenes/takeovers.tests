@@ -1,4 +1,5 @@
 // With a patch, a pack's new connection takes over from its old one.
+import net
 import sim
 import tasks
 import server/scenarios { checkpoint, close, wait, write_bytes }
@@ -58,6 +59,17 @@ test "a pack takes over from a connection that reads nothing, and is sent no lig
     expect send("second", greeting("cam1")) == "patched cams\nok\n"
     expect not send("console", "list\n").contains("talking")
     expect receive("second") == ""
+  })
+}
+
+test "a replaced connection whose socket is full gets no bye, and no time to read" {
+  with_patch(act_one, () => {
+    stuck = open_socket()
+    stuck.add(greeting("cam1") + "ping\n".repeat(23_000))
+    wait(1s)
+    expect send("second", greeting("cam1")) == "patched cams\nok\n"
+    expect Net.write(stuck, "x") is :closed
+    expect not read_to_end(stuck).contains("bye")
   })
 }
 
