@@ -11,6 +11,7 @@ import tasks
 import server/listener
 import server/mailbox
 import ./channel { Limit, parse_limit }
+import ./ending
 import ./name { Name }
 import ./owner { Requests }
 import ./patch { Keys }
@@ -72,7 +73,7 @@ pub fn run(room: Size) {
     session.options(has_patch: keys is not none),
     port => Console.line("listening on {address.line_with_port(port)}"),
     connection => session.handle_connection(edit connection, console_tokens, keys),
-    session.on_end,
+    ending.on_end,
     background: () => owner.run(station),
   )
   if not has_listened { tasks.quit(1) }

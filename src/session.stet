@@ -1,12 +1,11 @@
 // Handles one connection: it reads each line, passes it to the owner, and sends the reply.
-import net
 import tasks
 import server/auth_throttle
 import server/config
 import server/listener { Connection, EndReason }
 import server/rate
 import ./downlink { Downlink, write_timeout }
-import ./lingering
+import ./ending { Cause, goodbye_for, say_goodbye, turn_away }
 import ./name { Name }
 import ./outbox
 import ./owner { Call }
@@ -72,7 +71,7 @@ pub fn handle_connection(edit connection: Connection, tokens: config.Tokens, key
   // Nor can a connection go around the owner, or around the claims below.
   claim never uses owner.Requests except [owner.ask]
   claim never uses ask_owner except [serve_pack, serve_console]
-  claim never uses Roster except [serve_pack]
+  claim never uses Roster except [handle_pack]
   claim never uses Roster.post
   claim never uses Roster.discard_output
   claim never uses Roster.sign_out except [disconnect]
@@ -101,13 +100,6 @@ pub fn handle_connection(edit connection: Connection, tokens: config.Tokens, key
   }
 }
 
-// Ends a connection that never signed in. It has been sent nothing, so its socket has room. Left to
-// the listener, it would keep its slot for as long as it went on sending.
-fn turn_away(socket: net.ConnId, goodbye: Goodbye?) {
-  if goodbye is some(given) { _ = Net.write_some(socket, protocol.format_goodbye(given)) }
-  lingering.hang_up(socket)
-}
-
 // Wrong keys aren't throttled as wrong tokens are, or one client could lock out its whole gateway.
 fn identify(word: [u8], key: [u8], keys: Keys?) -> Name fails Goodbye {
   match (name.parse(word), keys) {
@@ -118,12 +110,61 @@ fn identify(word: [u8], key: [u8], keys: Keys?) -> Name fails Goodbye {
   }
 }
 
-// However a pack's connection ends, even in a panic, this is dropped, and that runs the cleanup.
+spec fn was_given(seat: Seat) -> Bool {
+  any Roster.sign_in returned :accepted(given) { given == seat }
+}
+
+// Signs a pack in, serves it, signs it out and closes its connection.
+fn handle_pack(edit connection: Connection, name: Name, has_key: Bool) fails EndReason {
+  // A connection acts for just its own pack, and only once it has been given the name.
+  claim before Roster.sign_in(whose, _) { whose == name and Roster.sign_in never called }
+  claim before ask_owner(request) { request is :pack(from, _) and was_given(from) }
+  claim before Roster.take_output(whose) { was_given(whose) }
+  claim never uses Roster except [Roster.sign_in, serve_pack, disconnect]
+
+  // With a key, it's connected afresh before it's sent anything or asks for anything else.
+  claim before Roster.take_output(_) { not has_key or ask_owner returned _ }
+  claim before ask_owner(request) {
+    if has_key and ask_owner never called { request is :pack(_, :connect) }
+  }
+
+  // It disconnects that pack as it ends, and no other.
+  claim after Roster.sign_in returned :accepted(given) { disconnect(given) called }
+  claim if succeeds or fails {
+    not any disconnect(gone) returned _ { not was_given(gone) }
+  }
+
+  // The pack is off its channels before anything waits for it to read.
+  claim before Downlink.finish(_) { disconnect returned _ }
+  claim before Connection.send(_, _) { disconnect returned _ }
+
+  socket = connection.socket
+  seat = match Roster.sign_in(name, has_key) {
+    :accepted(given) => given
+    :name_taken => return turn_away(socket, :name_taken)
+    :full => return turn_away(socket, :station_full)
+  }
+
+  pack = SignedInPack { seat }
+  ending.close_lingering(name)
+  var downlink = Downlink(socket)
+  cause = Cause.goodbye(serve_pack(edit connection, edit downlink, seat, has_key)) catch reason {
+    Cause.failure(reason)
+  }
+
+  was_latest = disconnect(seat)
+  pack.cancel_cleanup()
+  if not was_latest { return ending.close_replaced(downlink, cause) }
+  if has_key { ending.close_when_back(name, socket) }
+  ending.linger(edit connection, downlink, cause)
+}
+
+// If a pack's connection panics or is stopped, this is dropped, and that runs the cleanup.
 unique type SignedInPack { seat: Seat } cleanup disconnect(seat)
 
 // The name is freed last, so that a new pack of that name can't inherit this one's channels. If the
-// name has been taken over, neither step does anything.
-fn disconnect(seat: Seat) {
+// name has been taken over, neither step does anything, and this returns false.
+fn disconnect(seat: Seat) -> Bool {
   claim before owner.ask(request) { request == :pack(seat, :disconnect) }
   claim before Roster.sign_out(freed) {
     freed == seat and owner.ask(:pack(seat, :disconnect)) returned _
@@ -133,38 +174,9 @@ fn disconnect(seat: Seat) {
 
   // This only goes unanswered once the owner has stopped, and the channels are gone with it.
   _ = tasks.uncanceled(forever, () => owner.ask(:pack(seat, :disconnect)))
+  was_latest = Roster.holds(seat)
   Roster.sign_out(seat)
-}
-
-// A pack is off its channels before anything waits for it to read.
-fn handle_pack(edit connection: Connection, name: Name, has_key: Bool) fails EndReason {
-  var downlink = Downlink(connection.socket)
-  if has_key { lingering.displace(name, connection.socket) }
-  goodbye = serve_pack(edit connection, edit downlink, name, has_key) catch reason {
-    if not has_key or lingering.is_allowed(name, connection.socket) {
-      if reason is not :aborted { downlink.finish() }
-      fail reason
-    }
-
-    Goodbye.replaced
-  }
-
-  if goodbye is :name_taken | :station_full { return turn_away(connection.socket, goodbye) }
-
-  // Nothing waits for one that's been replaced, or a few stuck ones could keep the next pack out.
-  if has_key and not lingering.is_allowed(name, connection.socket) {
-    downlink.add(protocol.format_goodbye(goodbye))
-    downlink.send_what_fits()
-    if downlink.is_behind() { return net.reset(connection.socket) }
-    return lingering.hang_up(connection.socket)
-  }
-
-  downlink.finish()
-  say_goodbye(edit connection, goodbye)
-}
-
-spec fn was_given(seat: Seat) -> Bool {
-  any Roster.sign_in returned :accepted(given) { given == seat }
+  was_latest
 }
 
 // Whether the socket has been offered what's unsent, since the last wait for a line and since
@@ -181,27 +193,10 @@ spec fn has_offered_all() -> Bool {
 fn serve_pack(
   edit connection: Connection,
   edit downlink: Downlink,
-  name: Name,
+  seat: Seat,
   has_key: Bool,
 ) -> Goodbye fails EndReason {
   proved require downlink.socket == connection.socket
-
-  // A connection acts for just its own pack, and only once it has been given the name.
-  claim before Roster.sign_in(whose, _) { whose == name and Roster.sign_in never called }
-  claim before ask_owner(request) { request is :pack(from, _) and was_given(from) }
-  claim before Roster.take_output(whose) { was_given(whose) }
-
-  // With a key, it's connected afresh before it's sent anything or asks for anything else.
-  claim before Roster.take_output(_) { not has_key or ask_owner returned _ }
-  claim before ask_owner(request) {
-    if has_key and ask_owner never called { request is :pack(_, :connect) }
-  }
-
-  // It disconnects that pack as it ends, and no other.
-  claim after Roster.sign_in returned :accepted(given) { disconnect(given) called }
-  claim if succeeds or fails {
-    not any disconnect(gone) returned _ { not was_given(gone) }
-  }
 
   // What's taken from its outbox is put in line for its socket before any more is taken.
   claim before Roster.take_output(_) {
@@ -230,13 +225,6 @@ fn serve_pack(
   claim never uses Connection.send
   claim never uses Downlink.finish
 
-  seat = match Roster.sign_in(name, has_key) {
-    :accepted(given) => given
-    :name_taken => return :name_taken
-    :full => return :station_full
-  }
-
-  pack = SignedInPack { seat }
   connection.idle_timeout = forever  // line_due takes its place.
   var reply = protocol.format_reply(if has_key { ask_owner(:pack(seat, :connect)) } else { :ok })
   var line_due = Clock.monotonic() + pack_idle_timeout
@@ -245,18 +233,13 @@ fn serve_pack(
     // the socket is full.
     if not reply.is_empty() or not downlink.is_behind() {
       if downlink.unsent.size > outbox.max_size { return :too_slow }
-      notices = Roster.take_output(pack.seat) else return :too_slow
+      notices = Roster.take_output(seat) else return :too_slow
       downlink.add(notices + replace(edit reply, ""))
     }
 
     downlink.send_what_fits()
     connection.mark_idle()
-    arrived = read_pack_line(edit connection, seat, line_due, downlink.is_behind()) catch reason {
-      if Roster.holds(seat) { fail reason }
-      none
-    }
-
-    line = arrived else continue
+    line = read_pack_line(edit connection, seat, line_due, downlink.is_behind()) else continue
     if not Roster.holds(seat) { break }  // Its flash mustn't even count toward the name's limit.
     line_due = Clock.monotonic() + pack_idle_timeout
 
@@ -359,25 +342,4 @@ fn ask_owner(request: Call) -> Reply fails EndReason {
   claim before owner.ask(asked) { asked == request }
 
   owner.ask(request) else fail :draining
-}
-
-fn say_goodbye(edit connection: Connection, goodbye: Goodbye) fails EndReason {
-  connection.send(protocol.format_goodbye(goodbye))
-}
-
-// The listener calls this whenever a connection ends, unless handle_connection returned normally.
-pub fn on_end(socket: net.Conn, reason: EndReason) {
-  if goodbye_for(reason) is some(goodbye) {
-    _ = Net.write(socket, protocol.format_goodbye(goodbye))
-  }
-}
-
-fn goodbye_for(reason: EndReason) -> Goodbye? {
-  match reason {
-    :full => :station_full
-    :idle => :silent
-    :too_long => :bad_command
-    :draining => :shutting_down
-    :stopped(_) | :closed | :aborted => none
-  }
 }
