@@ -10,23 +10,17 @@ import ./name { Name }
 import ./outbox
 import ./owner { Call }
 import ./patch { Keys }
-import ./protocol { Goodbye, PackCommand, max_line_size }
+import ./protocol { Goodbye, PackCommand }
+import ./reading { console_timeout, newcomer_timeout, pack_timeout, read_line, read_pack_line }
 import ./roster { Roster, Seat }
 import ./station { Order, Reply }
-
-// A pack with a dead battery or out of range closes nothing, so only its silence shows that it's
-// gone. Only a whole line counts, or one that dribbled bytes could keep a floor for good.
-const pack_idle_timeout = 10s
-const console_idle_timeout = 10m
-const last_look = 100ms   // to read a line that arrived in time, while the station was busy
-const write_retry = 50ms  // how often a full socket is tried again
 
 // Every member is sent each flash, so without a limit, one stuck button could overflow their
 // outboxes. It goes by the pack's name, so it outlasts a connection.
 const flash_rate = rate.Rate { name: "flashes", n: 20, per: 1s, burst: 100 }
 
 const options_for_packs: listener.Options = listener.Options {
-  idle_timeout: pack_idle_timeout,
+  idle_timeout: newcomer_timeout,
   write_timeout,
   files_per_connection: 0,
   memory_per_connection: 3 * outbox.max_size,  // a full outbox, and two more in its Downlink
@@ -77,7 +71,7 @@ pub fn handle_connection(edit connection: Connection, tokens: config.Tokens, key
   claim never uses Roster.sign_out except [disconnect]
 
   connection.mark_idle()
-  line = read_line(edit connection, pack_idle_timeout) catch reason {
+  line = read_line(edit connection, newcomer_timeout) catch reason {
     return turn_away(connection.socket, goodbye_for(reason))
   }
 
@@ -227,7 +221,7 @@ fn serve_pack(
 
   connection.idle_timeout = forever  // line_due takes its place.
   var reply = protocol.format_reply(if has_key { ask_owner(:pack(seat, :connect)) } else { :ok })
-  var line_due = Clock.monotonic() + pack_idle_timeout
+  var line_due = Clock.monotonic() + pack_timeout
   while Roster.holds(seat) {
     // The notices that a command caused go out before its reply. Others stay in the outbox while
     // the socket is full.
@@ -241,7 +235,7 @@ fn serve_pack(
     connection.mark_idle()
     line = read_pack_line(edit connection, seat, line_due, downlink.is_behind()) else continue
     if not Roster.holds(seat) { break }  // Its flash mustn't even count toward the name's limit.
-    line_due = Clock.monotonic() + pack_idle_timeout
+    line_due = Clock.monotonic() + pack_timeout
 
     // The client may be speaking some other protocol, so nothing after a bad line is run.
     command = protocol.parse_pack_command(line) else return :bad_command
@@ -249,44 +243,6 @@ fn serve_pack(
   }
 
   :replaced
-}
-
-// Returns none if it may be time to send something first, or the name has been taken over. Fails
-// with `:idle` once a line is overdue.
-fn read_pack_line(
-  edit connection: Connection,
-  seat: Seat,
-  due: MonotonicTime,
-  is_behind: Bool,
-) -> List<u8>? fails EndReason {
-  time_left = due - Clock.monotonic()
-  if time_left < last_look {
-    return tasks.limit_waits(last_look, () => {
-      connection.read_line_or(
-        max_line_size,
-        roster.output_added(seat.pack),
-        () => not Roster.holds(seat),
-      )
-    })
-  }
-
-  tasks.limit_waits(if is_behind { write_retry } else { time_left }, () => {
-    connection.read_line_or(
-      max_line_size,
-      roster.output_added(seat.pack),
-      () => not Roster.holds(seat) or (not is_behind and Roster.has_output(seat.pack)),
-    )
-  }) catch :idle {
-    none
-  }
-}
-
-// The listener's own timeouts start again at each byte, so this limits the whole line.
-fn read_line(edit connection: Connection, timeout: Duration) -> List<u8> fails EndReason {
-  tasks.limit_waits(timeout, () => connection.read_line(max_line_size)) catch :idle {
-    // If the station was held up, a wait can time out though its line arrived in time.
-    tasks.limit_waits(last_look, () => connection.read_line(max_line_size))
-  }
 }
 
 fn run_pack_command(seat: Seat, command: PackCommand) -> Reply fails EndReason {
@@ -312,11 +268,11 @@ fn serve_console(edit connection: Connection, director: Str) fails EndReason {
     after owner.ask returned _ { Connection.read_line returned _ }
   }
 
-  connection.idle_timeout = console_idle_timeout
+  connection.idle_timeout = console_timeout
   connection.send(protocol.format_reply(:ok))
   loop {
     connection.mark_idle()
-    command = protocol.parse_console_command(read_line(edit connection, console_idle_timeout))
+    command = protocol.parse_console_command(read_line(edit connection, console_timeout))
       else return say_goodbye(edit connection, :bad_command)
     reply: Reply = match command {
       :ping => :ok
