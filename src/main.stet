@@ -10,6 +10,7 @@ import net
 import tasks
 import server/listener
 import server/mailbox
+import ./capacity
 import ./channel { Limit, parse_limit }
 import ./ending
 import ./name { Name }
@@ -70,7 +71,7 @@ pub fn run(room: Size) {
   has_listened = listener.serve(
     address.host,
     address.port,
-    session.options(has_patch: keys is not none),
+    capacity.listener_options(has_patch: keys is not none),
     port => Console.line("listening on {address.line_with_port(port)}"),
     connection => session.handle_connection(edit connection, console_tokens, keys),
     ending.on_end,
@@ -81,7 +82,7 @@ pub fn run(room: Size) {
 
 // The exit code is 2 for a bad option, and 1 for any other failure.
 pub fn main() {
-  room = session.room_for_packs()
+  room = capacity.room_for_packs()
   if room < roster.max_packs { Log.line("there's only memory and files for {room} packs") }
   with Requests = mailbox.new(), Roster = roster.new(room) { run(room) }
 }

@@ -4,7 +4,7 @@ import server/auth_throttle
 import server/config
 import server/listener { Connection, EndReason }
 import server/rate
-import ./downlink { Downlink, write_timeout }
+import ./downlink { Downlink }
 import ./ending { Cause, goodbye_for, say_goodbye, turn_away }
 import ./name { Name }
 import ./outbox
@@ -18,31 +18,6 @@ import ./station { Order, Reply }
 // Every member is sent each flash, so without a limit, one stuck button could overflow their
 // outboxes. It goes by the pack's name, so it outlasts a connection.
 const flash_rate = rate.Rate { name: "flashes", n: 20, per: 1s, burst: 100 }
-
-const options_for_packs: listener.Options = listener.Options {
-  idle_timeout: newcomer_timeout,
-  write_timeout,
-  files_per_connection: 0,
-  memory_per_connection: 3 * outbox.max_size,  // a full outbox, and two more in its Downlink
-  shutdown_timeout: 4s,
-  queues_new_callers: false,  // A takeover frees a slot, so it mustn't wait while they fill up.
-}
-
-// An eighth of the connections that fit on this machine are kept for consoles and newcomers.
-pub fn room_for_packs() -> Size {
-  (options_for_packs.effective_max_connections() / 8 * 7).clamp(0, roster.max_packs)
-}
-
-// With a patch, each pack keeps one slot at most, so the rest are for consoles and newcomers, which
-// need about 20 KB each. The memory of that eighth is enough for four times the slots in all.
-// Without one, any slot may hold a pack that's gone, and all that it has yet to read.
-pub fn options(has_patch: Bool) -> listener.Options {
-  memory = options_for_packs.memory_per_connection
-  listener.Options {
-    ..options_for_packs,
-    memory_per_connection: if has_patch { memory / 4 } else { memory },
-  }
-}
 
 // There are keys just if the station has a patch.
 pub fn handle_connection(edit connection: Connection, tokens: config.Tokens, keys: Keys?)
