@@ -82,11 +82,11 @@ pub fn new(room: Size = max_packs) -> Packs { Packs { room } }
 // This is woken when the pack has something new to be sent, or its name is taken over.
 pub fn output_added(pack: Name) -> tasks.Notify { notice_added.derive_from_text(pack) }
 
-// A connection that has given the pack's key takes the name over.
-pub fn Packs.sign_in(edit self, pack: Name, has_key: Bool) -> SignIn {
-  claim (result is :name_taken) == ((old @outboxes).has(pack) and not has_key)
+// With a patch, the connection has given the pack's key, so it takes the name over.
+pub fn Packs.sign_in(edit self, pack: Name, has_patch: Bool) -> SignIn {
+  claim (result is :name_taken) == ((old @outboxes).has(pack) and not has_patch)
   claim (result is :accepted(_))
-    == if (old @outboxes).has(pack) { has_key } else { old @outboxes.size < @room }
+    == if (old @outboxes).has(pack) { has_patch } else { old @outboxes.size < @room }
 
   // The newcomer is the name's only holder.
   claim if result is :accepted(seat) {
@@ -107,7 +107,7 @@ pub fn Packs.sign_in(edit self, pack: Name, has_key: Bool) -> SignIn {
   }
 
   if @outboxes.has(pack) {
-    if not has_key { return :name_taken }
+    if not has_patch { return :name_taken }
     output_added(pack).wake_all()
   } else if @outboxes.size >= @room {
     return :full

@@ -29,8 +29,8 @@ pub fn handle_connection(edit connection: Connection, tokens: config.Tokens, key
   }
 
   // With a patch, only a pack's own key gets its name. Without one, no name is taken over.
-  claim before Roster.sign_in(pack, has_key) {
-    has_key == (keys is not none)
+  claim before Roster.sign_in(pack, has_patch) {
+    has_patch == (keys is not none)
       and (keys is none
         or any Keys.accepts(known, named, _) returned true {
           identical(some(known), keys) and named == pack
@@ -56,7 +56,7 @@ pub fn handle_connection(edit connection: Connection, tokens: config.Tokens, key
         return turn_away(connection.socket, goodbye)
       }
 
-      handle_pack(edit connection, pack, has_key: keys is not none)
+      handle_pack(edit connection, pack, has_patch: keys is not none)
     }
     some(:console(token)) => {
       match auth_throttle.verify_token_text(connection.socket, token, tokens) {
@@ -83,18 +83,19 @@ spec fn was_given(seat: Seat) -> Bool {
   any Roster.sign_in returned :accepted(given) { given == seat }
 }
 
-// Signs a pack in, serves it, signs it out and closes its connection.
-fn handle_pack(edit connection: Connection, name: Name, has_key: Bool) fails EndReason {
+// Signs a pack in, serves it, signs it out and closes its connection. With a patch, it has given
+// its key by now.
+fn handle_pack(edit connection: Connection, name: Name, has_patch: Bool) fails EndReason {
   // A connection acts for just its own pack, and only once it has been given the name.
   claim before Roster.sign_in(whose, _) { whose == name and Roster.sign_in never called }
   claim before ask_owner(request) { request is :pack(from, _) and was_given(from) }
   claim before Roster.take_output(whose) { was_given(whose) }
   claim never uses Roster except [Roster.sign_in, serve_pack, disconnect]
 
-  // With a key, it's connected afresh before it's sent anything or asks for anything else.
-  claim before Roster.take_output(_) { not has_key or ask_owner returned _ }
+  // With a patch, it's connected afresh before it's sent anything or asks for anything else.
+  claim before Roster.take_output(_) { not has_patch or ask_owner returned _ }
   claim before ask_owner(request) {
-    if has_key and ask_owner never called { request is :pack(_, :connect) }
+    if has_patch and ask_owner never called { request is :pack(_, :connect) }
   }
 
   // It disconnects that pack as it ends, and no other.
@@ -108,7 +109,7 @@ fn handle_pack(edit connection: Connection, name: Name, has_key: Bool) fails End
   claim before Connection.send(_, _) { disconnect returned _ }
 
   socket = connection.socket
-  seat = match Roster.sign_in(name, has_key) {
+  seat = match Roster.sign_in(name, has_patch) {
     :accepted(given) => given
     :name_taken => return turn_away(socket, :name_taken)
     :full => return turn_away(socket, :station_full)
@@ -117,14 +118,14 @@ fn handle_pack(edit connection: Connection, name: Name, has_key: Bool) fails End
   pack = SignedInPack { seat }
   ending.close_lingering(name)
   var downlink = Downlink(socket)
-  cause = Cause.goodbye(serve_pack(edit connection, edit downlink, seat, has_key)) catch reason {
+  cause = Cause.goodbye(serve_pack(edit connection, edit downlink, seat, has_patch)) catch reason {
     Cause.failure(reason)
   }
 
   was_latest = disconnect(seat)
   pack.cancel_cleanup()
   if not was_latest { return ending.close_replaced(downlink, cause) }
-  if has_key { ending.close_when_back(name, socket) }
+  if has_patch { ending.close_when_back(name, socket) }
   ending.linger(edit connection, downlink, cause)
 }
 
@@ -159,11 +160,12 @@ spec fn has_offered_all() -> Bool {
     and (after Connection.read_line_or failed _ { Downlink.send_what_fits returned _ })
 }
 
+// Carries out a pack's commands and sends its notices, until there's a reason to stop.
 fn serve_pack(
   edit connection: Connection,
   edit downlink: Downlink,
   seat: Seat,
-  has_key: Bool,
+  has_patch: Bool,
 ) -> Goodbye fails EndReason {
   proved require downlink.socket == connection.socket
 
@@ -195,7 +197,7 @@ fn serve_pack(
   claim never uses Downlink.finish
 
   connection.idle_timeout = forever  // line_due takes its place.
-  var reply = protocol.format_reply(if has_key { ask_owner(:pack(seat, :connect)) } else { :ok })
+  var reply = protocol.format_reply(if has_patch { ask_owner(:pack(seat, :connect)) } else { :ok })
   var line_due = Clock.monotonic() + pack_timeout
   while Roster.holds(seat) {
     // The notices that a command caused go out before its reply. Others stay in the outbox while

@@ -35,7 +35,7 @@ shared type Witness {
 }
 
 Witness is Roster {
-  fn sign_in(edit self, pack: Name, has_key: Bool) -> SignIn { @real.sign_in(pack, has_key) }
+  fn sign_in(edit self, pack: Name, has_patch: Bool) -> SignIn { @real.sign_in(pack, has_patch) }
 
   fn sign_out(edit self, seat: Seat) {
     if @real.holds(seat) { expect not @presses.any(press => press.pack == seat.pack) }
