@@ -38,8 +38,10 @@ pub type Channel {
   // The packs that are pressing talk, in the order that they pressed it. The first `limit` of them
   // have the floor and the rest are waiting, so nobody has to be moved from a queue to a floor.
   pub readonly line: List<Name> = [],
-  // Those who wait at this position or later have moved up, and are owed their new places. They're
-  // told by `tell_places`, just once however many have gone from ahead of them.
+  // Those who wait at this position or later have moved up, and are owed their new places. Hundreds
+  // of packs may go at once, and telling the whole queue for each would hold up the station. So a
+  // pack's going leaves the places owing, and `tell_places` tells them once. A cut or a new limit
+  // is a single order, and may hand out many floors, so it tells all who moved straight away.
   pub readonly moved_from: Size? = none,
   pub readonly light_count: Int = 0,
   // Each pack's latest light, oldest first, so that one that keeps flashing can't hide the others.
@@ -292,9 +294,7 @@ pub fn Channel.tell_places(edit self) -> List<Notice> {
   claim tells_of_changes(old self, self, result)
 
   first = @moved_from.take() else return []
-  var notices = List<Notice>()
-  for moved in max(first, @limit)..@line.size { notices.push(@standing_notice(moved)) }
-  notices
+  @standing_notices(max(first, @talkers().size))
 }
 
 // Forces the talkers off. They stay members, and one that presses again goes to the back.
@@ -313,7 +313,7 @@ pub fn Channel.cut(edit self) -> List<Notice> {
 
   var notices = @talkers().map(talker => @notice(talker, :cut))
   @line.remove_range(0, min(@limit, @line.size))
-  for moved in 0..@line.size { notices.push(@standing_notice(moved)) }
+  notices.append(@standing_notices(0))
   notices
 }
 
@@ -334,9 +334,7 @@ pub fn Channel.set_limit(edit self, limit: Limit) -> List<Notice> fails TooManyT
   // If any are waiting, the limit is going up, and so they all move.
   first_waiting = @talkers().size
   @limit = limit
-  var notices = List<Notice>()
-  for moved in first_waiting..@line.size { notices.push(@standing_notice(moved)) }
-  notices
+  @standing_notices(first_waiting)
 }
 
 // The pack that flashed sees its own light too, so it knows where that came among the others.
@@ -358,6 +356,13 @@ pub fn Channel.flash(edit self, pack: Name, now: Moment) -> List<Notice> fails N
   if @latest_lights.size >= max_flashers { _ = @latest_lights.remove(0) }
   @latest_lights.push(light)
   @members.map(member => @notice(member, :light(light)))
+}
+
+// Tells each pack in the line where it stands, from this position on.
+fn Channel.standing_notices(self, first: Size) -> List<Notice> {
+  var notices = List<Notice>()
+  for position in first..@line.size { notices.push(@standing_notice(position)) }
+  notices
 }
 
 // Tells the pack at this position in the line where it stands.

@@ -126,8 +126,8 @@ fn answer(edit station: Station, request: Request) -> Reply {
   outcome.reply
 }
 
-// A pack that has fallen too far behind is taken off its channels here, since its own task may be
-// stuck in a write. That makes more notices.
+// A pack that has fallen too far behind is taken off its channels here. Its own task doesn't look
+// in its outbox while its socket is full, so could take seconds to notice. That makes more notices.
 fn deliver(edit station: Station, notices: [Notice]) {
   // These notices are posted first, and then those of each disconnect in turn.
   claim if succeeds { Roster.post.calls.size == 1 + Station.disconnect.calls.size }
