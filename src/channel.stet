@@ -1,5 +1,6 @@
 // One party-line channel and its rules.
 import ./name { Name }
+import ./refusal { Refusal }
 
 const max_flashers = 100  // how many of the packs that flashed the console is shown
 
@@ -25,10 +26,6 @@ pub data Listing {
   waiting: List<Name>,
   lights: List<Light>,
 }
-
-pub data NotMember {}
-pub data NotPatched {}
-pub data TooManyTalkers {}
 
 pub type Channel {
   pub readonly name: Name,
@@ -165,8 +162,8 @@ pub fn Channel.listing(self) -> Listing {
   }
 }
 
-pub fn Channel.join(edit self, pack: Name) fails NotPatched {
-  claim succeeds == @admits(pack)
+pub fn Channel.join(edit self, pack: Name) fails Refusal {
+  claim if @admits(pack) { succeeds } else { fails :not_patched }
   claim if fails { identical(self, old self) }
   claim every other: Name {
     @members.has(other) == ((succeeds and other == pack) or (old @members).has(other))
@@ -174,7 +171,7 @@ pub fn Channel.join(edit self, pack: Name) fails NotPatched {
 
   claim @line == old @line
 
-  if not @admits(pack) { fail NotPatched {} }
+  if not @admits(pack) { fail :not_patched }
   @members.add(pack)
 }
 
@@ -254,14 +251,14 @@ pub fn Channel.unpatch(edit self, pack: Name, is_online: Bool) -> List<Notice> {
 }
 
 // A pack that presses again keeps its place, and is told it again.
-pub fn Channel.press(edit self, pack: Name) -> List<Notice> fails NotMember {
-  claim succeeds == @members.has(pack)
+pub fn Channel.press(edit self, pack: Name) -> List<Notice> fails Refusal {
+  claim if @members.has(pack) { succeeds } else { fails :not_member }
   claim @line == if fails or (old @line).has(pack) { old @line } else { old @line + [pack] }
   claim if succeeds {
     result.size == 1 and result[0].to == pack and @bears_out(result[0])
   }
 
-  if not @members.has(pack) { fail NotMember {} }
+  if not @members.has(pack) { fail :not_member }
   if @line.find(pack) is some(position) { return [@standing_notice(position)] }
   @line.push(pack)
   [@standing_notice(@line.size - 1)]
@@ -318,9 +315,9 @@ pub fn Channel.cut(edit self) -> List<Notice> {
 }
 
 // A limit never takes a floor away, so it can't go below the number that are talking.
-pub fn Channel.set_limit(edit self, limit: Limit) -> List<Notice> fails TooManyTalkers {
+pub fn Channel.set_limit(edit self, limit: Limit) -> List<Notice> fails Refusal {
   proved require limit != @limit
-  claim succeeds == (min(old @limit, @line.size) <= limit)
+  claim if min(old @limit, @line.size) <= limit { succeeds } else { fails :too_many_talkers }
   claim if succeeds { @limit == limit } else { identical(self, old self) }
   claim @line == old @line
   claim if succeeds {
@@ -329,7 +326,7 @@ pub fn Channel.set_limit(edit self, limit: Limit) -> List<Notice> fails TooManyT
     }
   }
 
-  if @talkers().size > limit { fail TooManyTalkers {} }
+  if @talkers().size > limit { fail :too_many_talkers }
 
   // If any are waiting, the limit is going up, and so they all move.
   first_waiting = @talkers().size
@@ -338,8 +335,8 @@ pub fn Channel.set_limit(edit self, limit: Limit) -> List<Notice> fails TooManyT
 }
 
 // The pack that flashed sees its own light too, so it knows where that came among the others.
-pub fn Channel.flash(edit self, pack: Name, now: Moment) -> List<Notice> fails NotMember {
-  claim succeeds == @members.has(pack)
+pub fn Channel.flash(edit self, pack: Name, now: Moment) -> List<Notice> fails Refusal {
+  claim if @members.has(pack) { succeeds } else { fails :not_member }
   claim @line == old @line
   claim @light_count == old @light_count + if succeeds { 1 } else { 0 }
   claim if succeeds { result.map(notice => notice.to) == @members.keys() }
@@ -349,7 +346,7 @@ pub fn Channel.flash(edit self, pack: Name, now: Moment) -> List<Notice> fails N
     }
   }
 
-  if not @members.has(pack) { fail NotMember {} }
+  if not @members.has(pack) { fail :not_member }
   @light_count += 1
   light = Light { number: @light_count, from: pack, at: now }
   @latest_lights.retain(earlier => earlier.from != pack)

@@ -1,11 +1,12 @@
 // The base station's channels, and what each request does to them. Nothing here waits or uses a
 // port.
 import ./channel {
-  Channel, Limit, Listing, NotMember, NotPatched, Notice, TooManyTalkers, nobody_overtakes,
-  patched_notices, tells_of_changes, tells_standing,
+  Channel, Limit, Listing, Notice, nobody_overtakes, patched_notices, tells_of_changes,
+  tells_standing,
 }
 import ./name { Name }
 import ./patch { Patch }
+import ./refusal { Refusal }
 
 // What a pack can ask for. A Text is the name of a channel, which may not exist. Its connection
 // asks for `connect` once the pack has given its key, and for `disconnect` as it ends.
@@ -28,18 +29,6 @@ pub type Order =
   | unpatch(pack: Text, channel: Text)
 
 pub type Request = pack(Name, Action) | console(Order)
-
-// A connection that's refused as `replaced` is sent `bye replaced`, and no error.
-pub type Refusal =
-  | no_patch
-  | unknown_pack
-  | unknown_channel
-  | not_member
-  | not_patched
-  | bad_limit
-  | too_many_talkers
-  | too_fast
-  | replaced
 
 // `unchanged` is the `ok` for a limit, a patch or an unpatch that had nothing to do.
 pub type Reply =
@@ -439,14 +428,7 @@ pub fn Station.handle(edit self, request: Request, now: Moment) -> Outcome {
     every channel in @channels { not channel.members.has(pack) }
   }
 
-  @carry_out(request, now) catch e {
-    match e {
-      Refusal(refusal) => Outcome { reply: :refused(refusal) }
-      NotMember(_) => Outcome { reply: :refused(:not_member) }
-      NotPatched(_) => Outcome { reply: :refused(:not_patched) }
-      TooManyTalkers(_) => Outcome { reply: :refused(:too_many_talkers) }
-    }
-  }
+  @carry_out(request, now) catch refusal { Outcome { reply: :refused(refusal) } }
 }
 
 // Tells the packs that have moved up a queue, since this was last called, where they now stand.
