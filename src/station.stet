@@ -259,11 +259,22 @@ fn patched_to(channel: Name, patch: Patch) -> Set<Name> {
   packs
 }
 
+// Carries out one request. Its claims are the station's rules, by subject.
 pub fn Station.handle(edit self, request: Request, now: Moment) -> Outcome {
+  // ---- What each request does ----
+
+  // Each channel changes just as the request asks, which may be not at all.
   claim @channels.size == old @channels.size
   claim every i in 0..@channels.size {
     (old self).is_applied((old @channels)[i], request, @channels[i])
   }
+
+  // A pack is online from when it connects until it disconnects.
+  claim every pack: Name {
+    @online.has(pack) == (old self).is_online_after(request, pack)
+  }
+
+  // ---- Replies ----
 
   // A fair request is never refused, and one that's refused changes nothing.
   claim match refusal_of(old @channels, @packs, request) {
@@ -278,9 +289,41 @@ pub fn Station.handle(edit self, request: Request, now: Moment) -> Outcome {
     }
   }
 
-  claim every pack: Name {
-    @online.has(pack) == (old self).is_online_after(request, pack)
+  // If there's nothing to change, nobody is told anything.
+  claim if result.reply is :unchanged { result.notices.is_empty() and identical(self, old self) }
+
+  // The console is shown each channel as it is.
+  claim if result.reply is :listed(listings) {
+    identical(self, old self) and listings == @channels.map(channel => channel.listing())
   }
+
+  // And it's shown each pack as it is, in the patch's order.
+  claim if result.reply is :listed_packs(listings) {
+    identical(self, old self) and listings == @packs.map(pack => @pack_listing(pack))
+  }
+
+  // ---- Floors, queues and members ----
+
+  // Whatever a pack asks for, no other loses its membership, or its floor or place to a later one.
+  claim if request is :pack(pack, _) {
+    every i, before in old @channels {
+      nobody_overtakes(before.line, @channels[i].line)
+        and (every other in before.line { other == pack or @channels[i].line.has(other) })
+        and (every other in before.members { other == pack or @channels[i].members.has(other) })
+    }
+  }
+
+  // A pack that releases or disconnects has no floor or place left.
+  claim if request is :pack(pack, :release | :disconnect) {
+    every channel in @channels { not channel.line.has(pack) }
+  }
+
+  // One that disconnects is a member of nothing.
+  claim if request is :pack(pack, :disconnect) {
+    every channel in @channels { not channel.members.has(pack) }
+  }
+
+  // ---- Limits ----
 
   // Only a console changes a limit, and only that of the channel that it named.
   claim every i, before in old @channels {
@@ -306,6 +349,8 @@ pub fn Station.handle(edit self, request: Request, now: Moment) -> Outcome {
         any before in old @channels { before.name == name and before.waiting().has(notice.to) }
       }
   }
+
+  // ---- The patch ----
 
   // Only a console changes the patch.
   claim if request is :pack(_, _) {
@@ -344,7 +389,7 @@ pub fn Station.handle(edit self, request: Request, now: Moment) -> Outcome {
     }
   }
 
-  // If there's nothing to change, nobody is told anything.
+  // A `patch` or an `unpatch` is only `ok` if it changed the patch. Otherwise it's `unchanged`.
   claim if request is :console(:patch(_, _) | :unpatch(_, _)) and result.reply is :ok {
     any channel in old @channels {
       any pack in @packs {
@@ -353,34 +398,31 @@ pub fn Station.handle(edit self, request: Request, now: Moment) -> Outcome {
     }
   }
 
-  claim if result.reply is :unchanged { result.notices.is_empty() and identical(self, old self) }
-
-  // Whatever a pack asks for, no other loses its membership, or its floor or place to a later one.
-  claim if request is :pack(pack, _) {
-    every i, before in old @channels {
-      nobody_overtakes(before.line, @channels[i].line)
-        and (every other in before.line { other == pack or @channels[i].line.has(other) })
-        and (every other in before.members { other == pack or @channels[i].members.has(other) })
-    }
+  // A pack that connects is told its patch, in the channels' order.
+  claim if request is :pack(pack, :connect) {
+    result.notices == (old @channels).flat_map(channel => patched_notices(channel, pack))
   }
 
-  // The console is shown each channel as it is.
-  claim if result.reply is :listed(listings) {
-    identical(self, old self) and listings == @channels.map(channel => channel.listing())
-  }
+  // ---- Notices and lights ----
 
-  claim if result.reply is :listed_packs(listings) {
-    identical(self, old self) and listings == @packs.map(pack => @pack_listing(pack))
-  }
-
-  // No pack is told of a floor or a place that it doesn't have, or of another channel's light.
-  claim every notice in result.notices {
-    any channel in @channels { channel.bears_out(notice) }
-  }
-
+  // Every notice is true, and is called for. So no pack is told of a floor or a place that it
+  // doesn't have, or of another channel's light.
   claim every notice in result.notices {
     any i in 0..@channels.size {
       (old self).is_warranted(notice, (old @channels)[i], request, @channels[i])
+    }
+  }
+
+  // No notice is left out. A pack is told whenever its standing changes, though a new place in a
+  // queue may be left for `tell_places`.
+  claim every i in 0..@channels.size {
+    tells_of_changes((old @channels)[i], @channels[i], result.notices)
+  }
+
+  // A member that presses talk is told where it stands, even if that hasn't changed.
+  claim every channel in old @channels {
+    if request is :pack(pack, :talk(name)) and name == channel.name and channel.members.has(pack) {
+      tells_standing(result.notices, pack, channel.name)
     }
   }
 
@@ -388,18 +430,6 @@ pub fn Station.handle(edit self, request: Request, now: Moment) -> Outcome {
   // doesn't grow with the square of the number that go at once.
   claim if request is :pack(_, :leave(_) | :release | :disconnect) | :console(:unpatch(_, _)) {
     result.notices.size <= 2 * @channels.size
-  }
-
-  // No notice is left out. A pack is told whenever its standing changes, or it presses talk. Only a
-  // new place in a queue may be left for `tell_places`.
-  claim every i in 0..@channels.size {
-    tells_of_changes((old @channels)[i], @channels[i], result.notices)
-  }
-
-  claim every channel in old @channels {
-    if request is :pack(pack, :talk(name)) and name == channel.name and channel.members.has(pack) {
-      tells_standing(result.notices, pack, channel.name)
-    }
   }
 
   // Each member is sent a light once, and they're all sent the same one.
@@ -413,19 +443,6 @@ pub fn Station.handle(edit self, request: Request, now: Moment) -> Outcome {
             and light.from == pack
         }
     }
-  }
-
-  // A pack that connects is told its patch, in the channels' order.
-  claim if request is :pack(pack, :connect) {
-    result.notices == (old @channels).flat_map(channel => patched_notices(channel, pack))
-  }
-
-  claim if request is :pack(pack, :release | :disconnect) {
-    every channel in @channels { not channel.line.has(pack) }
-  }
-
-  claim if request is :pack(pack, :disconnect) {
-    every channel in @channels { not channel.members.has(pack) }
   }
 
   @carry_out(request, now) catch refusal { Outcome { reply: :refused(refusal) } }
@@ -526,7 +543,21 @@ fn Station.unpatch(edit self, pack: Name, index: Size) -> Outcome {
   Outcome { notices: channel.unpatch(pack, @online.has(pack)) }
 }
 
+// These claims are part of `handle`'s, whose proof takes a long search without them.
 fn Station.act(edit self, pack: Name, action: Action, now: Moment) -> List<Notice> {
+  claim @channels.size == old @channels.size
+  claim if succeeds {
+    every i in 0..@channels.size { tells_of_changes((old @channels)[i], @channels[i], result) }
+  }
+
+  claim if succeeds {
+    every notice in result {
+      any i in 0..@channels.size {
+        (old self).is_warranted(notice, (old @channels)[i], :pack(pack, action), @channels[i])
+      }
+    }
+  }
+
   match action {
     :connect => @connect(pack)
     :join(name) => {
