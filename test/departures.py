@@ -2,7 +2,7 @@
 """Most of a long queue goes at once, and nobody else is kept waiting."""
 import time
 
-from support.rig import KEY, TOKEN, Client, limit_files, sign_in, station_with_patch
+from support.rig import TOKEN, Client, expect_in, greeting, limit_files, sign_in, station_with_patch
 
 NAMES = [f"p{number}" for number in range(999)]
 
@@ -10,7 +10,7 @@ NAMES = [f"p{number}" for number in range(999)]
 def queue_up(channels):
     packs = []
     for name in NAMES:
-        packs.append(sign_in(name))
+        packs.append(sign_in(name, channels))
         packs[-1].run(*(f"talk {channel}" for channel in channels))
         if len(packs) % 333 == 0:
             for pack in packs:
@@ -24,10 +24,9 @@ def all_take_over():
         new = [Client() for _ in old]
         started_at = time.monotonic()
         for pack, name in zip(new, NAMES):
-            pack.send(f"pack {name} {KEY}")
+            pack.send(greeting(name))
         for pack in new:
-            assert pack.read_to_ok() == ["patched a"]
-        assert time.monotonic() - started_at < 1, "taking over took more than a second"
+            expect_in(pack, ["a"], started_at)
         assert Client(f"console {TOKEN}").run("list") == ["channel a 2"]
 
 
@@ -36,7 +35,7 @@ def all_but_99_go(go):
     patch = {**{name: channels for name in NAMES}, "sm": ["own"]}
     with station_with_patch(patch, *(f"{channel}:2" for channel in channels), "own:1"):
         packs = queue_up(channels)
-        sm = sign_in("sm")
+        sm = sign_in("sm", ["own"])
         newcomers = [go(pack, name) for pack, name in zip(packs[:900], NAMES)]  # They stay open.
         time.sleep(0.02)
         pressed_at = time.monotonic()
@@ -60,7 +59,7 @@ def all_but_99_go(go):
 
 def take_over(_pack, name):
     newcomer = Client()
-    newcomer.send(f"pack {name} {KEY}")
+    newcomer.send(greeting(name))
     return newcomer
 
 

@@ -4,19 +4,16 @@ import contextlib
 import socket
 import time
 
-from support.rig import KEY, TOKEN, Client, limit_files, sign_in, station_with_patch
+from support.rig import (
+    TOKEN, Client, expect_in, greeting, limit_files, sign_in, sleep_until, station_with_patch,
+)
 
 
 @contextlib.contextmanager
 def full_station(count, channel, has_poor_link=False, **limits):
     names = [f"p{number}" for number in range(count)]
     with station_with_patch({name: [channel] for name in names}, f"{channel}:1", **limits):
-        yield [sign_in(name, has_poor_link=has_poor_link) for name in names]
-
-
-def expect_in(channel, pack, sent_at):
-    assert pack.read_to_ok() == [f"patched {channel}"]
-    assert time.monotonic() - sent_at < 1, "taking over took more than a second"
+        yield [sign_in(name, [channel], has_poor_link=has_poor_link) for name in names]
 
 
 def come_back(count, channel, gap):
@@ -24,16 +21,17 @@ def come_back(count, channel, gap):
     started_at = time.monotonic()
     packs, unread = [], []
     for number in range(count):
-        time.sleep(max(started_at + number * gap - time.monotonic(), 0))
+        sleep_until(started_at + number * gap)
         packs.append(Client())
-        packs[-1].send(f"pack p{number} {KEY}")
+        packs[-1].send(greeting(f"p{number}"))
         unread.append((packs[-1], time.monotonic()))
         while time.monotonic() - unread[0][1] > 0.25 and len(unread) > 1:
-            expect_in(channel, *unread.pop(0))
+            pack, sent_at = unread.pop(0)
+            expect_in(pack, [channel], sent_at)
 
     console = Client(f"console {TOKEN}")
     for pack, sent_at in unread:
-        expect_in(channel, pack, sent_at)
+        expect_in(pack, [channel], sent_at)
     listed = [line for line in console.run("list") if not line.startswith("flashed")]
     assert listed == [f"channel {channel} 1"]
     assert sum(line.endswith(" online") for line in console.run("packs")) == count
@@ -54,7 +52,7 @@ def whatever_became_of_it(lights, last_words, away):
     channel = "a" * 32
     with full_station(147, channel, has_poor_link=True, memory="256M", files=272) as old:
         for number in range(lights // 100):
-            old.append(sign_in(f"p{number}"))
+            old.append(sign_in(f"p{number}", [channel]))
             old[-1].run(*[f"flash {channel}"] * 100)
         for pack in old:
             pack.go_out_of_range()

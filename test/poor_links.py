@@ -3,11 +3,7 @@
 import contextlib
 import time
 
-from support.rig import TOKEN, Client, flash, station
-
-
-def sleep_until(moment):
-    time.sleep(max(moment - time.monotonic(), 0))
+from support.rig import TOKEN, Client, flash, sleep_until, station
 
 
 def late_reader():

@@ -4,7 +4,9 @@ import concurrent.futures
 import socket
 import time
 
-from support.rig import KEY, PORT, TOKEN, Client, limit_files, sign_in, station_with_patch
+from support.rig import (
+    PORT, TOKEN, Client, greeting, key, limit_files, sign_in, sleep_until, station_with_patch,
+)
 
 BAD_KEY = "pack sm key0000000000bad"
 
@@ -25,7 +27,7 @@ def flood(line, count, seconds):
                 if stranger:
                     stranger.close()
                 strangers[index] = None
-        time.sleep(max(round_at + 0.1 - time.monotonic(), 0))
+        sleep_until(round_at + 0.1)
 
 
 def expect_goodbye(line, reason):
@@ -38,8 +40,8 @@ def sign_in_during(talker, line, count, seconds):
     with concurrent.futures.ProcessPoolExecutor(1) as pool:
         flooding = pool.submit(flood, line, count, seconds)
         while not flooding.done():
-            for greeting in (f"pack sm {KEY}", f"console {TOKEN}"):
-                Client(greeting).close()
+            for first_line in (greeting("sm"), f"console {TOKEN}"):
+                Client(first_line).close()
             assert talker.run("ping") == []
             time.sleep(0.05)
         flooding.result()
@@ -47,7 +49,7 @@ def sign_in_during(talker, line, count, seconds):
 
 def bad_keys():
     with station_with_patch({"sm": ["a"], "cam": ["a"]}, "a:1"):
-        cam = sign_in("cam")
+        cam = sign_in("cam", ["a"])
         assert cam.run("talk a") == ["talking a"]
         sign_in_during(cam, BAD_KEY, count=1400, seconds=6)
         assert Client(f"console {TOKEN}").run("list") == ["channel a 1", "talking a cam"]
@@ -57,7 +59,7 @@ def bad_keys():
 def all_connect_first():
     """Right keys and tokens are among 1,400 strangers, and all connect before any of them sends."""
     with station_with_patch({"sm": ["a"]}, "a:1"):
-        lines = ([BAD_KEY] * 50 + [f"pack sm {KEY}"] + [BAD_KEY] * 50 + [f"console {TOKEN}"]) * 14
+        lines = ([BAD_KEY] * 50 + [greeting("sm")] + [BAD_KEY] * 50 + [f"console {TOKEN}"]) * 14
         clients = [Client() for _ in lines]
         time.sleep(0.5)
         for client, line in zip(clients, lines):
@@ -72,7 +74,7 @@ def on_a_full_station(line, reason):
     """It has only enough files for some 23 more connections."""
     names = [f"p{number}" for number in range(146)]
     with station_with_patch({name: ["a"] for name in ["sm", *names]}, "a:1", files=272):
-        packs = [sign_in(name) for name in names]
+        packs = [sign_in(name, ["a"]) for name in names]
         sign_in_during(packs[0], line, count=100, seconds=1)
         if reason:
             expect_goodbye(line, reason)
@@ -83,7 +85,7 @@ bad_keys()
 all_connect_first()
 for line, reason in [
     (BAD_KEY, "bad_key"),
-    (f"console {KEY}", "bad_token"),
+    (f"console {key('sm')}", "bad_token"),
     ("dance", "bad_command"),
     ("a" * 300, "bad_command"),
     ("a" * 50_000, "bad_command"),

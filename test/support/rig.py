@@ -1,16 +1,17 @@
 """The built station, and a plain client for it."""
 import contextlib
 import ctypes
+import hashlib
 import os
 import resource
 import socket
 import struct
 import subprocess
 import tempfile
+import time
 
 PORT = int(os.environ["PORT"])
 TOKEN = os.urandom(16).hex()
-KEY = "key0000000000001"
 SO_ATTACH_FILTER = 26
 
 
@@ -85,13 +86,37 @@ def station(*channels, memory="2G", files=2048):
 
 @contextlib.contextmanager
 def station_with_patch(patch, *channels, **limits):
-    """The patch has each pack's channels. They all have the same key."""
+    """The patch has each pack's channels. Each pack has a key of its own."""
     with tempfile.NamedTemporaryFile("w") as file:
         for pack, patched in patch.items():
-            print(pack, KEY, *patched, file=file, flush=True)
+            print(pack, key(pack), *patched, file=file, flush=True)
         with station("--patch", file.name, *channels, **limits):
             yield
 
 
-def sign_in(pack, **options):
-    return Client(f"pack {pack} {KEY}", **options)
+def key(pack):
+    """It's as long as a key can be."""
+    return hashlib.sha256(pack.encode()).hexdigest()
+
+
+def greeting(pack):
+    return f"pack {pack} {key(pack)}"
+
+
+def expect_in(client, channels, sent_at):
+    """A client that sent its greeting at that time is told its patch within a second."""
+    assert client.read_to_ok() == [f"patched {channel}" for channel in channels]
+    assert time.monotonic() - sent_at < 1, "signing in took over a second"
+
+
+def sign_in(pack, channels, **options):
+    """Signs in a pack that's patched to these channels."""
+    started_at = time.monotonic()
+    client = Client(**options)
+    client.send(greeting(pack))
+    expect_in(client, channels, started_at)
+    return client
+
+
+def sleep_until(moment):
+    time.sleep(max(moment - time.monotonic(), 0))
