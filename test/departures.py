@@ -2,25 +2,16 @@
 """Most of a long queue goes at once, and nobody else is kept waiting."""
 import time
 
-from support.rig import TOKEN, Client, expect_in, greeting, limit_files, sign_in, station_with_patch
+from support.rig import (
+    TOKEN, Client, expect_in, greeting, limit_files, queue_up, sign_in, station_with_patch,
+)
 
 NAMES = [f"p{number}" for number in range(999)]
 
 
-def queue_up(channels):
-    packs = []
-    for name in NAMES:
-        packs.append(sign_in(name, channels))
-        packs[-1].run(*(f"talk {channel}" for channel in channels))
-        if len(packs) % 333 == 0:
-            for pack in packs:
-                pack.run("ping")
-    return packs
-
-
 def all_take_over():
     with station_with_patch({name: ["a"] for name in NAMES}, "a:2", memory="4G", files=4096):
-        old = queue_up(["a"])
+        old = queue_up(NAMES, ["a"], sign_in)
         new = [Client() for _ in old]
         started_at = time.monotonic()
         for pack, name in zip(new, NAMES):
@@ -34,7 +25,7 @@ def all_but_99_go(go):
     channels = [f"channel-{number}" for number in range(16)]
     patch = {**{name: channels for name in NAMES}, "sm": ["own"]}
     with station_with_patch(patch, *(f"{channel}:2" for channel in channels), "own:1"):
-        packs = queue_up(channels)
+        packs = queue_up(NAMES, channels, sign_in)
         sm = sign_in("sm", ["own"])
         newcomers = [go(pack, name) for pack, name in zip(packs[:900], NAMES)]  # They stay open.
         time.sleep(0.02)

@@ -1,60 +1,33 @@
 #!/usr/bin/env python3
 """Runs the built station on real sockets, with as many packs as it allows."""
-import asyncio
-import os
-import resource
 import signal
 import time
 
-PACKS = 1000
+from support.rig import TOKEN, Client, limit_files, queue_up, run_on_all, station
+
+NAMES = [f"pack-{number}" for number in range(1000)]
 CHANNELS = [f"channel-{number}" for number in range(16)]
 LIMIT = 2
-PORT = int(os.environ["PORT"])
-TOKEN = os.urandom(16).hex()
-LISTENERS = []  # asyncio doesn't keep its own tasks alive.
 
 
-class Client:
-    """A connection that keeps its standing on each channel, and the lights that it has seen."""
+class Pack(Client):
+    """It keeps its standing on each channel, and the lights that it has seen."""
 
-    async def open(self, greeting):
-        self.reader, self.writer = await asyncio.open_connection("127.0.0.1", PORT)
-        self.standings, self.lights, self.replies = {}, [], asyncio.Queue()
-        LISTENERS.append(asyncio.create_task(self.listen()))
-        self.greeted = await self.ask(greeting)
-        return self
+    def __init__(self, name, channels):
+        self.standings, self.lights = {}, []
+        super().__init__(f"pack {name}", *(f"join {channel}" for channel in channels))
 
-    async def listen(self):
-        partial = ""
-        while data := await self.reader.read(1 << 20):
-            *lines, partial = (partial + data.decode()).split("\n")
-            for line in lines:
-                self.hear(line)
-
-    def hear(self, line):
-        words = line.split()
-        if words[0] == "light":
-            self.lights.append(line)
-        elif words[0] in ("ok", "error", "bye"):
-            self.replies.put_nowait(line)
-        else:
-            self.standings[words[1]] = line
-
-    async def ask(self, command):
-        self.writer.write(f"{command}\n".encode())
-        return await self.replies.get()
-
-    async def run(self, *commands):
-        for command in commands:
-            reply = await self.ask(command)
-            assert reply == "ok", (command, reply)
+    def read_to_ok(self):
+        lines = super().read_to_ok()
+        for line in lines:
+            if line.startswith("light"):
+                self.lights.append(line)
+            else:
+                self.standings[line.split()[1]] = line
+        return lines
 
 
-async def ping(packs):
-    await asyncio.gather(*(pack.run("ping") for pack in packs))
-
-
-async def expect_line(packs):
+def expect_line(packs):
     """Waits until every channel's line is these packs, in this order."""
     deadline = time.monotonic() + 30
     standings = [
@@ -66,77 +39,62 @@ async def expect_line(packs):
     ]
     while [pack.standings for pack in packs] != standings:
         assert time.monotonic() < deadline, "the packs weren't told their places"
-        await ping(packs)
+        run_on_all(packs, "ping")
 
 
-async def full_house():
-    packs = []
-    for number in range(PACKS):
-        pack = await Client().open(f"pack pack-{number}")
-        await pack.run(*(f"{verb} {channel}" for channel in CHANNELS for verb in ("join", "talk")))
-        packs.append(pack)
-        if number % 100 == 0:
-            await ping(packs)
-    await expect_line(packs)
+def full_house():
+    packs = queue_up(NAMES, CHANNELS, Pack)
+    expect_line(packs)
 
-    assert (await Client().open("pack late")).greeted == "bye station_full"
-    console = await Client().open(f"console {TOKEN}")
-    await console.run("list", *(f"cut {channel}" for channel in CHANNELS))
-    await ping(packs[:LIMIT])
+    late = Client()
+    late.send("pack late")
+    assert late.reader.readline() == "bye station_full\n"
+    Client(f"console {TOKEN}", "list", *(f"cut {channel}" for channel in CHANNELS))
     for pack in packs[:LIMIT]:
+        pack.run("ping")
         assert pack.standings == {channel: f"cut {channel}" for channel in CHANNELS}
-        pack.writer.close()
+        pack.close()
     packs = packs[LIMIT:]
-    await expect_line(packs)
+    expect_line(packs)
 
-    await asyncio.gather(*(pack.run(f"flash {CHANNELS[0]}") for pack in packs))
-    await ping(packs)
+    run_on_all(packs, f"flash {CHANNELS[0]}")
+    run_on_all(packs, "ping")
     assert [int(light.split()[2]) for light in packs[0].lights] == list(range(1, len(packs) + 1))
     assert all(pack.lights == packs[0].lights for pack in packs)
 
     # An antenna fails, and all but the last hundred drop off at once.
     for pack in packs[:-100]:
-        pack.writer.close()
+        pack.close()
     packs = packs[-100:]
-    await expect_line(packs)
+    expect_line(packs)
     return packs
 
 
-async def dead_battery(packs):
+def dead_battery(packs):
     """The first talker goes silent, though its system still takes the lights that it's sent."""
     dead, *others = packs
-    await dead.run("ping")
+    dead.run("ping")
     died_at = time.monotonic()
-    while dead.replies.empty():
+    while True:
         assert time.monotonic() - died_at < 15, "a silent pack kept the floor"
-        await others[0].run(f"flash {CHANNELS[0]}")
-        await ping(others)
-        await asyncio.sleep(0.1)
-    assert dead.replies.get_nowait() == "bye silent" and time.monotonic() - died_at > 9
-    await expect_line(others)
+        others[0].run(f"flash {CHANNELS[0]}")
+        run_on_all(others, "ping")
+        if not (line := dead.reader.readline()).startswith("light"):
+            break
+        time.sleep(0.1)
+    assert line == "bye silent\n" and time.monotonic() - died_at > 9
+    expect_line(others)
     return others
 
 
-async def main():
-    _, hard_limit = resource.getrlimit(resource.RLIMIT_NOFILE)
-    resource.setrlimit(resource.RLIMIT_NOFILE, (min(hard_limit, 4096), hard_limit))
-    station = await asyncio.create_subprocess_exec(
-        os.environ["PROGRAM"],
-        *("--listen", f"127.0.0.1:{PORT}"),
-        *(f"{channel}:{LIMIT}" for channel in CHANNELS),
-        env={**os.environ, "CONSOLE_TOKENS": f"director:{TOKEN}"},
-        stdout=asyncio.subprocess.PIPE,
-    )
-    try:
-        assert (await station.stdout.readline()).startswith(b"listening on")
-        packs = await dead_battery(await full_house())
-        station.send_signal(signal.SIGTERM)
-        for pack in packs:
-            assert await pack.replies.get() == "bye shutting_down"
-        assert await station.wait() == 0
-    finally:
-        if station.returncode is None:
-            station.kill()
+def shut_down(process, packs):
+    process.send_signal(signal.SIGTERM)
+    for pack in packs:
+        replies = (line for line in pack.reader if line.startswith(("ok", "error", "bye")))
+        assert next(replies) == "bye shutting_down\n"
+    assert process.wait(30) == 0
 
 
-asyncio.run(asyncio.wait_for(main(), 120))
+limit_files(4096)
+with station(*(f"{channel}:{LIMIT}" for channel in CHANNELS), memory=None, files=4096) as process:
+    shut_down(process, dead_battery(full_house()))

@@ -2,7 +2,7 @@
 """Changes the limits of a full station, in which every pack presses talk on every channel."""
 import time
 
-from support.rig import TOKEN, Client, limit_files, station
+from support.rig import TOKEN, Client, limit_files, queue_up, sign_in_and_join, station
 
 PACKS = 1000
 CHANNELS = [f"channel-{number}" for number in range(16)]
@@ -18,14 +18,7 @@ def news(position, was, limit):
 
 limit_files(2048)
 with station(*(f"{channel}:1" for channel in CHANNELS)):
-    packs = []
-    for number in range(PACKS):
-        presses = (f"{verb} {channel}" for channel in CHANNELS for verb in ("join", "talk"))
-        packs.append(Client(f"pack pack-{number}", *presses))
-        if number % 100 == 0:
-            for pack in packs:
-                pack.run("ping")
-
+    packs = queue_up([f"pack-{number}" for number in range(PACKS)], CHANNELS, sign_in_and_join)
     console = Client(f"console {TOKEN}")
     was = 1
     for limit in (2, 500, 2**63 - 1, PACKS):

@@ -65,17 +65,19 @@ def limit_files(count):
 
 @contextlib.contextmanager
 def station(*channels, memory="2G", files=2048):
+    """With no figure for its memory, it has the machine's."""
+    settings = {"CONSOLE_TOKENS": f"director:{TOKEN}"} | ({"STET_MEMORY": memory} if memory else {})
     with tempfile.TemporaryFile("w+") as log:
         process = subprocess.Popen(
             [os.environ["PROGRAM"], "--listen", f"127.0.0.1:{PORT}", *channels],
-            env={**os.environ, "CONSOLE_TOKENS": f"director:{TOKEN}", "STET_MEMORY": memory},
+            env=os.environ | settings,
             stdout=subprocess.PIPE,
             stderr=log,
             preexec_fn=lambda: limit_files(files),
         )
         try:
             assert process.stdout.readline().startswith(b"listening on")
-            yield
+            yield process
         finally:
             process.kill()
             process.wait()
@@ -110,12 +112,36 @@ def expect_in(client, channels, sent_at):
 
 
 def sign_in(pack, channels, **options):
-    """Signs in a pack that's patched to these channels."""
+    """Signs a pack in with its key. It has to be patched to just these channels."""
     started_at = time.monotonic()
     client = Client(**options)
     client.send(greeting(pack))
     expect_in(client, channels, started_at)
     return client
+
+
+def sign_in_and_join(pack, channels):
+    """Signs a pack in to a station with no patch."""
+    return Client(f"pack {pack}", *(f"join {channel}" for channel in channels))
+
+
+def queue_up(names, channels, arrive):
+    """Each pack signs in by `arrive` and presses talk on every channel, while the others ping."""
+    packs = []
+    for name in names:
+        packs.append(arrive(name, channels))
+        packs[-1].run(*(f"talk {channel}" for channel in channels))
+        if len(packs) % 100 == 0 or len(packs) == len(names):
+            run_on_all(packs, "ping")
+    return packs
+
+
+def run_on_all(clients, command):
+    """They all send it before any of them reads."""
+    for client in clients:
+        client.send(command)
+    for client in clients:
+        client.read_to_ok()
 
 
 def sleep_until(moment):
