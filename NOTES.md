@@ -17,7 +17,7 @@
 ## Other rules
 
 ### Lines and names
-- A line may have 256 bytes, and end in LF or CR LF. A longer or blank one is a `bad_command`. So is a command that isn't UTF-8, even if the fault is in a `limit`'s N.
+- A line may have 256 bytes, and end in LF or CR LF. A longer or blank one is a `bad_command`. So is one that isn't UTF-8, even if the fault is in a `limit`'s N, unless the fault earns it a `bad_key`.
 - Names are case-sensitive.
 - Without a patch, a pack that reconnects gets `name_taken` until its old connection has closed or timed out, and then starts with no channels.
 - With a patch, a name that no pack could have gets `bad_key`, like any unknown one. A `pack` line with no name, or with a word after its key, is a `bad_command`.
